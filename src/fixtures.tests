@@ -1,0 +1,37 @@
+// What several modules' tests start from.
+import ./sponge { Chamber, Sponge, Width, chamber_count, columns }
+
+//   A -3- B -2- C -1- D -4- E
+//   4     2                 2
+//   F -1- G -3- H -3- I -2- J      The bottom row is walled off.
+pub fn small_sponge() -> Sponge {
+  openings: List<(Chamber, Chamber, Width)> = [
+    (:a, :b, 3),
+    (:b, :c, 2),
+    (:c, :d, 1),
+    (:d, :e, 4),
+    (:a, :f, 4),
+    (:b, :g, 2),
+    (:e, :j, 2),
+    (:f, :g, 1),
+    (:g, :h, 3),
+    (:h, :i, 3),
+    (:i, :j, 2),
+  ]
+  var built = Sponge()
+  for (one, other, width) in openings { built.open(one, other, width) }
+  built
+}
+
+// Any sponge at all, as the widths in each chamber's east and south walls.
+pub data Walls { east: [Width; chamber_count], south: [Width; chamber_count] }
+
+pub fn Walls.sponge(self) -> Sponge {
+  var built = Sponge()
+  for at, chamber in Chamber.all {
+    if chamber.column() < columns - 1 { built.open(chamber, Chamber.all[at + 1], @east[at]) }
+    if Chamber.all.get(at + columns) is some(below) { built.open(chamber, below, @south[at]) }
+  }
+
+  built
+}
