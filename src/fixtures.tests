@@ -1,5 +1,8 @@
 // What several modules' tests start from.
-import ./sponge { Chamber, Sponge, Width, chamber_count, columns }
+import arrays
+import ./board { Board }
+import ./shrimp { Body, Shrimp }
+import ./sponge { BodySize, Chamber, Sponge, Width, chamber_count, columns }
 
 //   A -3- B -2- C -1- D -4- E
 //   4     2                 2
@@ -34,4 +37,11 @@ pub fn Walls.sponge(self) -> Sponge {
   }
 
   built
+}
+
+// Puts these shrimp in the small sponge. The rest wait in the bottom row, where none has a partner.
+pub fn board_with(placed: [(Shrimp, Chamber, BodySize)]) -> Board {
+  var bodies = arrays.map(Shrimp.all, one => Body { chamber: Chamber.all[10 + Int(one) % 5] })
+  for (one, chamber, size) in placed { bodies[Int(one)] = Body { chamber, size } }
+  Board(small_sponge(), bodies)
 }

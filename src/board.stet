@@ -1,0 +1,160 @@
+// Where the shrimp and the food are, and the rules for swimming, eating and shoving. Only this
+// module can move a shrimp or change its size, so the claims on Board cover both teams.
+import ./reach
+import ./shrimp { Body, Shrimp, Team, shrimp_count, speed }
+import ./sponge { BodySize, Chamber, Sponge, chamber_count, largest_size }
+
+pub table Food | growth: Int {
+  crumb        | 1
+  feast        | 2
+}
+
+pub type Action =
+  | swim(shrimp: Shrimp, to: Chamber)
+  | eat(shrimp: Shrimp)
+  | shove(shrimp: Shrimp, victim: Shrimp, to: Chamber)
+  | pass
+
+// Why the rules don't allow an action.
+pub type Refusal =
+  | not_yours(Shrimp)
+  | already_there(Shrimp)
+  | no_route(Shrimp, Chamber)
+  | too_far(Shrimp, Chamber)
+  | guarded(Shrimp, Chamber)
+  | no_food(Shrimp)
+  | fully_grown(Shrimp)
+  | teammate(Shrimp)
+  | apart(shover: Shrimp, victim: Shrimp)
+  | not_larger(shover: Shrimp, victim: Shrimp)
+  | does_not_fit(victim: Shrimp, to: Chamber)
+
+pub type Board {
+  pub readonly sponge: Sponge,
+  bodies: [Body; shrimp_count],
+  larder: [Food?; chamber_count],
+}
+  // The openings never change.
+  claim every pub method { @sponge == old @sponge }
+
+  // No shrimp ever shrinks.
+  claim every pub method {
+    every one: Shrimp { @size_of(one) >= (old self).size_of(one) }
+  }
+
+  // Wherever a shrimp ends up, it had a way there with no opening smaller than itself.
+  claim every pub method {
+    every one: Shrimp {
+      reach.has_route_within(
+        @sponge,
+        @size_of(one),
+        (old self).chamber_of(one),
+        @chamber_of(one),
+        speed(@size_of(one)),
+      )
+    }
+  }
+
+pub fn Board.new(sponge: Sponge, bodies: [Body; shrimp_count]) -> Board {
+  Board { sponge, bodies, larder: [none; chamber_count] }
+}
+
+pub fn Board.size_of(self, shrimp: Shrimp) -> BodySize { @bodies[Int(shrimp)].size }
+pub fn Board.chamber_of(self, shrimp: Shrimp) -> Chamber { @bodies[Int(shrimp)].chamber }
+pub fn Board.food_in(self, chamber: Chamber) -> Food? { @larder[Int(chamber)] }
+
+// Replaces any food that's already there.
+pub fn Board.put_food(edit self, chamber: Chamber, food: Food) { @larder[Int(chamber)] = food }
+
+// Whether a larger rival is in the chamber. The shrimp may slip through it, but not stop there.
+pub fn Board.is_guarded_against(self, shrimp: Shrimp, chamber: Chamber) -> Bool {
+  Shrimp.all.any(other => {
+    other.team != shrimp.team
+      and @chamber_of(other) == chamber
+      and @size_of(other) > @size_of(shrimp)
+  })
+}
+
+// Returns the size that the food would bring a shrimp to. Growth stops at the largest size.
+pub fn Food.grows(self, size: BodySize) -> BodySize { min(size + @growth, largest_size) }
+
+pub fn Board.size_after_meal(self, shrimp: Shrimp) -> BodySize {
+  food = @food_in(@chamber_of(shrimp)) else return @size_of(shrimp)
+  food.grows(@size_of(shrimp))
+}
+
+fn Board.swim_refusal(self, shrimp: Shrimp, to: Chamber) -> Refusal? {
+  from = @chamber_of(shrimp)
+  size = @size_of(shrimp)
+  if from == to { return :already_there(shrimp) }
+  if not reach.within(@sponge, size, from, speed(size)).has(to) {
+    has_longer_route = reach.region(@sponge, size, from).has(to)
+    return if has_longer_route { :too_far(shrimp, to) } else { :no_route(shrimp, to) }
+  }
+
+  if @is_guarded_against(shrimp, to) { return :guarded(shrimp, to) }
+  none
+}
+
+fn Board.meal_refusal(self, shrimp: Shrimp) -> Refusal? {
+  if @food_in(@chamber_of(shrimp)) is none { return :no_food(shrimp) }
+  if @size_of(shrimp) == largest_size { return :fully_grown(shrimp) }
+  none
+}
+
+fn Board.shove_refusal(self, shrimp: Shrimp, victim: Shrimp, to: Chamber) -> Refusal? {
+  if victim.team == shrimp.team { return :teammate(victim) }
+  if @chamber_of(victim) != @chamber_of(shrimp) { return :apart(shrimp, victim) }
+  if @size_of(victim) >= @size_of(shrimp) { return :not_larger(shrimp, victim) }
+  if @chamber_of(victim) == to { return :already_there(victim) }
+  if not @sponge.admits(@size_of(victim), @chamber_of(victim), to) {
+    return :does_not_fit(victim, to)
+  }
+
+  none
+}
+
+// Returns none if the team may take this action.
+pub fn Board.refusal(self, team: Team, action: Action) -> Refusal? {
+  match action {
+    :swim(shrimp, _) | :eat(shrimp) | :shove(shrimp, _, _) if shrimp.team != team =>
+      :not_yours(shrimp)
+    :swim(shrimp, to) => @swim_refusal(shrimp, to)
+    :eat(shrimp) => @meal_refusal(shrimp)
+    :shove(shrimp, victim, to) => @shove_refusal(shrimp, victim, to)
+    :pass => none
+  }
+}
+
+pub fn Board.play(edit self, team: Team, action: Action) {
+  claim fails == ((old self).refusal(team, action) is not none)
+  claim if fails { self == old self }
+
+  // A shrimp only grows when its own team tells it to eat.
+  claim every one: Shrimp {
+    if @size_of(one) != (old self).size_of(one) { action == :eat(one) and one.team == team }
+  }
+
+  // A team can only move a rival by having a larger shrimp in the same chamber, and only through
+  // one opening that the rival fits.
+  claim every one: Shrimp {
+    from = (old self).chamber_of(one)
+    if one.team != team and @chamber_of(one) != from {
+      action is :shove(shover, _, _)
+        and shover.team == team
+        and @chamber_of(shover) == from
+        and @size_of(shover) > @size_of(one)
+        and @sponge.width(from, @chamber_of(one)) >= @size_of(one)
+    }
+  }
+
+  if @refusal(team, action) is some(reason) { fail reason }
+  match action {
+    :swim(moved, to) | :shove(_, moved, to) => @bodies[Int(moved)].chamber = to
+    :eat(shrimp) => {
+      @bodies[Int(shrimp)].size = @size_after_meal(shrimp)
+      @larder[Int(@chamber_of(shrimp))] = none
+    }
+    :pass => {}
+  }
+}

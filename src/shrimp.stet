@@ -1,0 +1,35 @@
+// The two teams, and the shrimp in them.
+import ./sponge { BodySize, Chamber }
+
+pub type Team = player | computer
+
+pub table Team.rival(self) -> Team {
+  :player   => :computer
+  :computer => :player
+}
+
+// No two names begin alike, or with a chamber's letter, so an order can use initials.
+pub table Shrimp | team: Team | label: Str {
+  pip            | :player    | "Pip"
+  qiu            | :player    | "Qiu"
+  roo            | :player    | "Roo"
+  sal            | :player    | "Sal"
+  tam            | :player    | "Tam"
+  vex            | :computer  | "VEX"
+  wub            | :computer  | "WUB"
+  xan            | :computer  | "XAN"
+  yar            | :computer  | "YAR"
+  zed            | :computer  | "ZED"
+}
+
+pub const shrimp_count = Shrimp.all.size
+
+// What can change about a shrimp.
+pub data Body { chamber: Chamber, size: BodySize = 1 }
+
+// How many openings a shrimp can swim through in one turn.
+pub table speed(size: BodySize) -> Size {
+  1    => 3
+  2    => 2
+  else => 1
+}
