@@ -1,0 +1,82 @@
+// A whole game: whose turn it is, and what each team has scouted.
+import arrays
+import random
+import ./board { Action, Board }
+import ./layout
+import ./scoring { Worth, Worths }
+import ./shrimp { Shrimp, Team }
+import ./sponge { Chamber, chamber_count }
+
+// In each round the computer takes one action, and then the player does.
+pub const round_count = 16
+
+pub type Game {
+  pub readonly board: Board,
+  pub readonly turns_left: Size,  // This counts both teams' turns.
+  worths: Worths,
+  scouted: [[Bool; chamber_count]; Team.all.size],
+}
+
+// All that one team knows about a game. A worth that it hasn't scouted is none.
+pub data View { board: Board, turns_left: Size, worths: [Worth?; chamber_count] }
+
+pub fn team_to_play(turns_left: Size) -> Team {
+  if turns_left % 2 == 0 { :computer } else { :player }
+}
+
+pub fn Game.new(board: Board, worths: Worths) -> Game {
+  known = arrays.map(Chamber.all, chamber => chamber == layout.heart)
+  var game = Game { board, turns_left: 2 * round_count, worths, scouted: [known, known] }
+  game.scout()
+  game
+}
+
+pub fn Game.deal(seed: u32) -> Game {
+  var rng = random.new(seed)
+  board = layout.deal_board(edit rng)
+  Game(board, layout.deal_worths(edit rng))
+}
+
+pub fn Game.is_over(self) -> Bool { @turns_left == 0 }
+pub fn Game.to_play(self) -> Team { team_to_play(@turns_left) }
+pub fn Game.round(self) -> Int { round_count + 1 - @turns_left.ceil_div(2) }
+
+// Every shrimp sees its own chamber. A scout, which has never eaten, also peers through its
+// openings.
+fn sees(board: Board, shrimp: Shrimp, chamber: Chamber) -> Bool {
+  from = board.chamber_of(shrimp)
+  from == chamber or (board.size_of(shrimp) == 1 and board.sponge.admits(1, from, chamber))
+}
+
+fn Game.scout(edit self) {
+  for one in Shrimp.all {
+    for chamber in Chamber.all {
+      if sees(@board, one, chamber) { @scouted[Int(one.team)][Int(chamber)] = true }
+    }
+  }
+}
+
+// Nothing stays hidden once the game is over.
+pub fn Game.view(self, team: Team) -> View {
+  worths = arrays.map(Chamber.all, chamber => {
+    is_known = @is_over() or @scouted[Int(team)][Int(chamber)]
+    if is_known { some(@worths[Int(chamber)]) } else { none }
+  })
+
+  View { board: @board, turns_left: @turns_left, worths }
+}
+
+pub fn Game.score(self, team: Team) -> Int { scoring.score(@board, @worths, team) }
+
+// Takes an action for the team whose turn it is.
+pub fn Game.play(edit self, action: Action) {
+  require not @is_over()
+
+  // A refused action doesn't use up the turn.
+  claim if fails { self == old self }
+  claim if succeeds { @turns_left == old @turns_left - 1 }
+
+  @board.play(@to_play(), action)
+  @turns_left -= 1
+  @scout()
+}
