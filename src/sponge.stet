@@ -7,6 +7,7 @@ pub const chamber_count = rows * columns
 pub const largest_size = 5
 
 pub type BodySize = Int where 1 <= it <= largest_size
+pub const sizes: [BodySize; largest_size] = [1, 2, 3, 4, 5]
 
 // The size of the largest shrimp that fits through an opening. A solid wall has a width of 0.
 pub type Width = Int where 0 <= it <= largest_size
