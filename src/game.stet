@@ -20,6 +20,9 @@ pub type Game {
 // All that one team knows about a game. A worth that it hasn't scouted is none.
 pub data View { board: Board, turns_left: Size, worths: [Worth?; chamber_count] }
 
+// Takes each chamber that hasn't been scouted to be a middling one.
+pub fn View.guessed_worths(self) -> Worths { arrays.map(@worths, worth => worth else 3) }
+
 pub fn team_to_play(turns_left: Size) -> Team {
   if turns_left % 2 == 0 { :computer } else { :player }
 }
@@ -43,7 +46,7 @@ pub fn Game.round(self) -> Int { round_count + 1 - @turns_left.ceil_div(2) }
 
 // Every shrimp sees its own chamber. A scout, which has never eaten, also peers through its
 // openings.
-fn sees(board: Board, shrimp: Shrimp, chamber: Chamber) -> Bool {
+pub fn sees(board: Board, shrimp: Shrimp, chamber: Chamber) -> Bool {
   from = board.chamber_of(shrimp)
   from == chamber or (board.size_of(shrimp) == 1 and board.sponge.admits(1, from, chamber))
 }
