@@ -13,7 +13,12 @@ const scouting_bonus = 25    // For each unknown chamber that comes into sight.
 const size_bonus = 4         // For each unit of size, for each turn that's left to use it.
 const threatened_share = 45  // The percentage of a chamber that counts if a rival could take it.
 
-pub type Outlook { pub readonly atlas: Atlas, team: Team, worths: Worths, unknown: List<Chamber> }
+pub type Outlook {
+  pub readonly atlas: Atlas,
+  pub readonly team: Team,
+  worths: Worths,
+  unknown: List<Chamber>,
+}
 
 pub fn Outlook.new(view: View, team: Team) -> Outlook {
   Outlook {

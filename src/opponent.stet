@@ -1,0 +1,95 @@
+// Chooses the computer's actions. It's given a View and never the Game, so it can't look at a worth
+// that its team hasn't scouted.
+import ./atlas { Atlas }
+import ./board { Action, Board }
+import ./game { View, team_to_play }
+import ./outlook { Outlook }
+import ./shrimp { Shrimp, Team }
+import ./sponge { Chamber }
+
+// `depth` is how many actions it looks ahead, counting both teams'.
+pub table Level | depth: Size {
+  easy          | 1
+  normal        | 2
+  hard          | 4
+}
+
+const beyond_any_rating = 1_000_000
+
+// Passing comes first, so that the computer stays still unless something else is better.
+fn legal_actions(atlas: Atlas, board: Board, team: Team) -> List<Action> {
+  var actions: List<Action> = [:pass]
+  for shrimp in Shrimp.all {
+    if shrimp.team != team { continue }
+    from = board.chamber_of(shrimp)
+    actions.push(:eat(shrimp))
+    for to in Chamber.all {
+      if atlas.turns_to_swim(board.size_of(shrimp), from, to) == 1 {
+        actions.push(:swim(shrimp, to))
+      }
+
+      if not from.is_beside(to) { continue }
+      for victim in Shrimp.all {
+        if victim.team != team and board.chamber_of(victim) == from {
+          actions.push(:shove(shrimp, victim, to))
+        }
+      }
+    }
+  }
+
+  actions.filter(action => board.refusal(team, action) is none)
+}
+
+// An action, the board that it leads to, and how good that is for the team that takes it.
+data Choice { action: Action, board: Board, rating: Int }
+
+// Returns the choices of the team whose turn it is, with the most promising first.
+fn choices(outlook: Outlook, board: Board, turns_left: Size) -> List<Choice> {
+  team = team_to_play(turns_left)
+  sign = if team == outlook.team { 1 } else { -1 }
+  var found = legal_actions(outlook.atlas, board, team).map(action => {
+    var next = board
+    next.play(team, action) catch _ { panic("a legal action was refused") }
+    Choice { action, board: next, rating: sign * outlook.rate(next, turns_left - 1) }
+  })
+
+  found.sort_by_int(choice => -choice.rating)
+  found
+}
+
+// A negamax search with alpha-beta pruning. The team to play is already sure of a rating of `floor`
+// elsewhere, and its rival can hold it to `ceiling`.
+fn search(
+  outlook: Outlook,
+  board: Board,
+  turns_left: Size,
+  depth: Size,
+  floor: Int,
+  ceiling: Int,
+) -> (Action, Int) {
+  var best = Action.pass, best_rating = floor
+  for choice in choices(outlook, board, turns_left) {
+    rating = if depth == 1 or turns_left == 1 {
+      choice.rating
+    } else {
+      -search(outlook, choice.board, turns_left - 1, depth - 1, -ceiling, -best_rating).1
+    }
+
+    if rating > best_rating {
+      best = choice.action
+      best_rating = rating
+    }
+
+    if best_rating >= ceiling { break }
+  }
+
+  (best, best_rating)
+}
+
+// Chooses an action for the team whose turn it is.
+pub fn choose(view: View, level: Level) -> Action {
+  require view.turns_left > 0
+
+  outlook = Outlook(view, team_to_play(view.turns_left))
+  search(outlook, view.board, view.turns_left, level.depth, -beyond_any_rating, beyond_any_rating).0
+}
