@@ -10,6 +10,9 @@ import ./sponge { Chamber, chamber_count }
 // In each round the computer takes one action, and then the player does.
 pub const round_count = 16
 
+// In these rounds the computer may also drop bait, just before the player's turn.
+pub const bait_rounds = [4, 8, 12]
+
 pub type Game {
   pub readonly board: Board,
   pub readonly turns_left: Size,  // This counts both teams' turns.
@@ -82,4 +85,21 @@ pub fn Game.play(edit self, action: Action) {
   @board.play(@to_play(), action)
   @turns_left -= 1
   @scout()
+}
+
+// Bait has to land beside one of the player's shrimp, and none of the computer's, so that the
+// computer can't just feed itself. It never replaces other food.
+pub fn may_bait(board: Board, chamber: Chamber) -> Bool {
+  present = Shrimp.all.filter(one => board.chamber_of(one) == chamber)
+  board.food_in(chamber) is none
+    and not present.is_empty()
+    and present.all(one => one.team == :player)
+}
+
+pub fn Game.is_time_for_bait(self) -> Bool { @to_play() == :player and bait_rounds.has(@round()) }
+
+pub fn Game.drop_bait(edit self, chamber: Chamber) {
+  require @is_time_for_bait() and may_bait(@board, chamber)
+
+  @board.put_food(chamber, :feast)
 }

@@ -1,0 +1,29 @@
+import ./board { Board }
+import ./fixtures { board_with }
+
+fn target_on(board: Board) -> Shrimp? {
+  choose_target(View { board, turns_left: 25, worths: [none; 15] })
+}
+
+test "the bait goes to the shrimp with the most to lose" {
+  expect target_on(board_with([(:pip, :a, 1), (:qiu, :c, 1), (:roo, :h, 3)])) == :qiu
+}
+
+test "one rich chamber counts for more than two poor ones" {
+  board = board_with([(:pip, :g, 3), (:qiu, :d, 3)])
+  var view = View { board, turns_left: 25, worths: [1; 15] }
+  expect choose_target(view) == :pip
+  view.worths[4] = 6
+  expect choose_target(view) == :qiu
+}
+
+test "it doesn't land on other food, or beside the computer's own shrimp" {
+  var board = board_with([(:pip, :a, 1), (:qiu, :c, 1), (:vex, :c, 1)])
+  expect target_on(board) == :pip
+  board.put_food(:a, :crumb)
+  expect target_on(board) is none
+}
+
+test "a shrimp with nothing left to lose gets no free meal" {
+  expect target_on(board_with([(:pip, :c, 3)])) is none
+}
