@@ -158,3 +158,10 @@ pub fn Board.play(edit self, team: Team, action: Action) {
     :pass => {}
   }
 }
+
+// Returns the board that a legal action would lead to.
+pub fn Board.after(self, team: Team, action: Action) -> Board {
+  var next = self
+  next.play(team, action) catch _ { panic("the action isn't legal") }
+  next
+}

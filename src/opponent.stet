@@ -48,8 +48,7 @@ fn choices(outlook: Outlook, board: Board, turns_left: Size) -> List<Choice> {
   team = team_to_play(turns_left)
   sign = if team == outlook.team { 1 } else { -1 }
   var found = legal_actions(outlook.atlas, board, team).map(action => {
-    var next = board
-    next.play(team, action) catch _ { panic("a legal action was refused") }
+    next = board.after(team, action)
     Choice { action, board: next, rating: sign * outlook.rate(next, turns_left - 1) }
   })
 

@@ -1,0 +1,75 @@
+// Tells the player what each size can reach, and what a meal would cost.
+import ./board { Board }
+import ./reach
+import ./shrimp { Shrimp }
+import ./sponge { Chamber, Sponge, sizes }
+
+fn letters(chambers: [Chamber]) -> Text {
+  if chambers.is_empty() { "none" } else { chambers.map(chamber => chamber.letter()).join(" ") }
+}
+
+// Returns the chambers that eating now would put out of a shrimp's reach.
+fn cost_of_meal(board: Board, shrimp: Shrimp) -> List<Chamber> {
+  grown = board.size_after_meal(shrimp)
+  reach.lost_by_growing(board.sponge, board.chamber_of(shrimp), board.size_of(shrimp), grown)
+}
+
+spec fn can_reach(board: Board, shrimp: Shrimp, to: Chamber) -> Bool {
+  reach.has_route(board.sponge, board.size_of(shrimp), board.chamber_of(shrimp), to)
+}
+
+// The cost that's worked out beforehand is just what the real meal takes away.
+pub proof fn the_cost_is_exact(board: Board, shrimp: Shrimp, to: Chamber) {
+  require board.refusal(shrimp.team, :eat(shrimp)) is none
+  claim cost_of_meal(board, shrimp).has(to)
+    == (can_reach(board, shrimp, to)
+      and not can_reach(board.after(shrimp.team, :eat(shrimp)), shrimp, to))
+}
+
+pub fn meal_warning(board: Board, shrimp: Shrimp) -> Text {
+  from = board.chamber_of(shrimp)
+  grown = board.size_after_meal(shrimp)
+  kept = reach.region(board.sponge, grown, from).chambers()
+  outcome = if kept == [from] {
+    "{shrimp.label} would be shut in {from.letter()} for the rest of the game."
+  } else {
+    "Still in reach: {letters(kept)}"
+  }
+
+  """
+    {shrimp.label} would grow from size {board.size_of(shrimp)} to {grown}, and can never shrink.
+      Put out of reach: {letters(cost_of_meal(board, shrimp))}
+      {outcome}
+    Eat? (yes or no)
+    """
+}
+
+// Says where one shrimp can swim this turn, and what it could reach at each size.
+pub fn about_shrimp(board: Board, shrimp: Shrimp) -> Text {
+  from = board.chamber_of(shrimp)
+  stops = Chamber.all.filter(to => board.refusal(shrimp.team, :swim(shrimp, to)) is none)
+  var text = "{shrimp.label} is size {board.size_of(shrimp)}, in {from.letter()}."
+  text += "\n  One swim away:      {letters(stops)}"
+  for size in sizes.filter(size => size >= board.size_of(shrimp)) {
+    text += "\n  In reach at size {size}: {letters(reach.region(board.sponge, size, from).chambers())}"
+  }
+
+  text
+}
+
+// Lists the parts that the sponge falls into at each size.
+pub fn reach_by_size(sponge: Sponge) -> Text {
+  var text = "A shrimp can't leave its group. In a chamber that isn't listed, it's shut in."
+  for size in sizes {
+    var groups = List<Text>()
+    for from in Chamber.all {
+      group = reach.region(sponge, size, from).chambers()
+      if group.size > 1 { groups.push_unique("[{letters(group)}]") }
+    }
+
+    listed = if groups.is_empty() { "too big for every door" } else { groups.join(" ") }
+    text += "\n  Size {size}: {listed}"
+  }
+
+  text
+}

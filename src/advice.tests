@@ -1,0 +1,76 @@
+import ./board { Food }
+import ./fixtures { Walls, board_with, small_sponge }
+import ./shrimp { Body }
+
+fn warning(chamber: Chamber, size: Int, food: Food) -> List<Text> {
+  var board = board_with([(:pip, chamber, size)])
+  board.put_food(chamber, food)
+  meal_warning(board, :pip).lines().map(line => "{line.trim()}")
+}
+
+expect warning(:a, 1, :feast) == [
+  "Pip would grow from size 1 to 3, and can never shrink.",
+  "Put out of reach: C D E G H I J",
+  "Still in reach: A B F",
+  "Eat? (yes or no)",
+]
+
+expect warning(:a, 1, :crumb)[1] == "Put out of reach: none"
+expect warning(:h, 3, :crumb)[2] == "Pip would be shut in H for the rest of the game."
+
+// Finds where Pip can go by trying every swim, over and over.
+fn explored(start: Board) -> List<Chamber> {
+  var found: List<Chamber> = [start.chamber_of(:pip)], waiting: List<Board> = [start]
+  while waiting.pop() is some(board) {
+    for to in Chamber.all {
+      if found.has(to) { continue }
+      var next = board
+      next.play(:player, :swim(:pip, to)) catch _ { continue }
+      found.push(to)
+      waiting.push(next)
+    }
+  }
+
+  found
+}
+
+type HungrySize = Int where 1 <= it <= 4
+
+test "the printed letters are where the shrimp could swim before its meal, and can't after" (
+  walls: Walls,
+  chamber: Chamber,
+  size: HungrySize,
+  food: Food,
+) {
+  var board = Board(walls.sponge(), [Body { chamber, size }; 10])
+  board.put_food(chamber, food)
+  text = meal_warning(board, :pip)
+  printed = text.lines()[1].words().list()
+
+  before = explored(board)
+  after = explored(board.after(:player, :eat(:pip)))
+  for to in Chamber.all {
+    expect printed.has(to.letter()) == (before.has(to) and not after.has(to))
+  }
+}
+
+test "a shrimp's swims leave out a guarded chamber, and its reach doesn't" {
+  expected = """
+    Pip is size 3, in A.
+      One swim away:      F
+      In reach at size 3: A B F
+      In reach at size 4: A F
+      In reach at size 5: A
+    """
+  expect about_shrimp(board_with([(:pip, :a, 3), (:vex, :b, 4)]), :pip) == expected
+}
+
+test "the sponge falls into smaller parts at each size" {
+  text = reach_by_size(small_sponge())
+  expect text.lines()[2..] == [
+    "  Size 2: [A B C D E F G H I J]",
+    "  Size 3: [A B F] [D E] [G H I]",
+    "  Size 4: [A F] [D E]",
+    "  Size 5: too big for every door",
+  ]
+}
