@@ -1,0 +1,89 @@
+// Puts actions, refusals and the score into words.
+import ./board { Action, Board, Refusal }
+import ./game { Game, View, round_count }
+import ./picture
+import ./scoring
+import ./shrimp { Shrimp, Team, speed }
+import ./sponge { Chamber }
+
+fn with_size(board: Board, shrimp: Shrimp) -> Text {
+  "{shrimp.label} (size {board.size_of(shrimp)})"
+}
+
+// `board` is as it was before the action.
+pub fn describe(board: Board, action: Action) -> Text {
+  match action {
+    :swim(shrimp, to) =>
+      "{shrimp.label} swims from {board.chamber_of(shrimp).letter()} to {to.letter()}."
+    :eat(shrimp) => {
+      place = board.chamber_of(shrimp).letter()
+      "{shrimp.label} eats in {place}, and grows to size {board.size_after_meal(shrimp)}."
+    }
+    :shove(shrimp, victim, to) => {
+      place = board.chamber_of(victim).letter()
+      "{shrimp.label} shoves {victim.label} out of {place} and into {to.letter()}!"
+    }
+    :pass => "pass."
+  }
+}
+
+pub fn explain(board: Board, refusal: Refusal) -> Text {
+  match refusal {
+    :not_yours(shrimp) => "{shrimp.label} isn't one of your shrimp."
+    :already_there(shrimp) => "{shrimp.label} is already there."
+    :no_route(shrimp, to) => "{with_size(board, shrimp)} is too big for every way to {to.letter()}."
+    :too_far(shrimp, to) => {
+      pace = speed(board.size_of(shrimp)).with_noun("opening")
+      "{to.letter()} is too far: {with_size(board, shrimp)} swims {pace} a turn."
+    }
+    :guarded(shrimp, to) =>
+      "{with_size(board, shrimp)} can't stop in {to.letter()}, where a larger rival is."
+    :no_food(shrimp) => "There's nothing to eat in {board.chamber_of(shrimp).letter()}."
+    :fully_grown(shrimp) => "{shrimp.label} is fully grown."
+    :teammate(shrimp) => "{shrimp.label} is on your own team."
+    :apart(shrimp, victim) => "{shrimp.label} isn't in the same chamber as {victim.label}."
+    :not_larger(shrimp, victim) =>
+      "{with_size(board, shrimp)} is too small to shove {with_size(board, victim)}."
+    :does_not_fit(victim, to) => {
+      place = board.chamber_of(victim).letter()
+      "There's no opening from {place} to {to.letter()} that {with_size(board, victim)} fits."
+    }
+  }
+}
+
+// Lists the chambers that a team holds, with their worths as far as the view knows them.
+fn holdings(view: View, team: Team) -> Text {
+  held = Chamber.all.filter(chamber => scoring.holds(view.board, team, chamber))
+  if held.is_empty() { return "nothing" }
+
+  held
+    .map(chamber => {
+      worth = view.worths[Int(chamber)].map(points => "{points}pt") else "?"
+      "{chamber.letter()} ({worth})"
+    })
+    .join(" and ")
+}
+
+fn verdict(game: Game) -> Text {
+  yours = game.score(:player)
+  theirs = game.score(:computer)
+  if yours > theirs { return "You win, {yours} to {theirs}!" }
+  if yours < theirs { return "The computer wins, {theirs} to {yours}." }
+  "It's a draw, at {yours} each."
+}
+
+// The picture, who holds what, and the round or the result.
+pub fn situation(game: Game) -> Text {
+  view = game.view(:player)
+  status = if game.is_over() {
+    "The game is over. {verdict(game)}"
+  } else {
+    "Round {game.round()} of {round_count}. Your order?"
+  }
+
+  """
+    {picture.draw(view)}
+    You hold {holdings(view, :player)}. The computer holds {holdings(view, :computer)}.
+    {status}
+    """
+}

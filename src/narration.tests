@@ -1,0 +1,26 @@
+import ./fixtures { board_with }
+
+fn last_lines(game: Game) -> Text { situation(game).lines().last_items(2).join("\n") }
+
+test "the computer's chamber is only given a worth at the end, along with the result" {
+  (worth, ending) =
+    each((3, "You win, 4 to 3!"), (4, "It's a draw, at 4 each."), (5, "The computer wins, 5 to 4."))
+  var worths: scoring.Worths = [4; 15]
+  worths[Int(Chamber.e)] = worth
+  var game = Game(board_with([(:pip, :a, 1), (:qiu, :a, 1), (:vex, :e, 1), (:wub, :e, 1)]), worths)
+  expect last_lines(game)
+    == "You hold A (4pt). The computer holds E (?).\nRound 1 of 16. Your order?"
+
+  while not game.is_over() { game.play(:pass) }
+  expect last_lines(game)
+    == "You hold A (4pt). The computer holds E ({worth}pt).\nThe game is over. {ending}"
+}
+
+test "actions and refusals name the shrimp, sizes and chambers that matter" {
+  board = board_with([(:pip, :g, 3), (:vex, :g, 2)])
+  expect describe(board, :swim(:pip, :h)) == "Pip swims from G to H."
+  expect describe(board, :shove(:pip, :vex, :b)) == "Pip shoves VEX out of G and into B!"
+  expect explain(board, :too_far(:pip, :i)) == "I is too far: Pip (size 3) swims 1 opening a turn."
+  expect explain(board, :does_not_fit(:vex, :f))
+    == "There's no opening from G to F that VEX (size 2) fits."
+}
