@@ -1,0 +1,37 @@
+// The game's instructions.
+import ./game { round_count }
+
+pub const introduction = """
+  Your shrimp are Pip, Qiu, Roo, Sal and Tam. The computer's are in CAPITALS.
+  After {round_count} rounds, a chamber scores for the team with the heavier pair in it.
+  Eating makes a shrimp stronger, but an opening (2) only fits sizes up to 2.
+  Try "pip", "pip g" or "pip eat". For more, type "help" or "rules".
+  """
+
+pub const help = """
+  Each of these takes your turn. A name's first letter will do.
+    pip g              Pip swims to chamber G
+    pip eat            see what the meal would cost Pip, then say yes or no
+    pip shove vex c    Pip shoves VEX into chamber C
+    pass               do nothing
+  These are free.
+    pip                where Pip, or any shrimp, can go now and as it grows
+    reach              what each size can reach
+    map, rules, help, quit
+  """
+
+pub const rules = """
+  ROUNDS  There are {round_count}. In each, the computer takes one action, and then you do.
+  DOORS   "Pip:2" is size 2, and fits any opening marked (2) or more.
+  SWIM    Size 1 passes up to three openings a turn, size 2 two, and the rest one.
+          A shrimp can slip past a larger rival, but can't stop in its chamber.
+  EAT     A crumb adds one size and a feast two, up to 5. Nobody ever shrinks.
+  SHOVE   A shrimp can shove a smaller rival out of the chamber that they share,
+          through any opening that the rival fits.
+  SCOUT   A chamber's worth is "?" until one of your shrimp stops there, or one
+          of size 1 stops an opening away. The computer has to scout too.
+  BAIT    Now and then the computer drops a feast where it would cost you most.
+  SCORE   Only the end counts. Two teammates in a chamber hold it, and score its
+          worth. If both teams have a pair there, each adds up its two largest
+          sizes, and the heavier pair holds it. If they tie, nobody does.
+  """

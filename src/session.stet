@@ -1,0 +1,93 @@
+// The conversation with the player: a line comes in, and some lines go out.
+import ./advice
+import ./bait
+import ./board { Action }
+import ./game { Game }
+import ./manual
+import ./narration
+import ./opponent { Level }
+import ./orders { Order }
+import ./shrimp { Shrimp }
+
+pub type Session {
+  game: Game,
+  level: Level,
+  diner: Shrimp? = none,  // The shrimp whose meal the last reply warned about.
+  has_quit: Bool = false,
+}
+
+// Starts a game, in which the computer acts first. Also returns the opening text.
+pub fn start(seed: u32, level: Level) -> (Session, Text) {
+  var game = Game.deal(seed)
+  news = computer_turn(edit game, level)
+  text = """
+    TOO BIG FOR THE DOOR (seed {seed}, level {level.name})
+    {manual.introduction}
+
+    {news}{narration.situation(game)}
+    """
+  (Session { game, level }, text)
+}
+
+pub fn Session.is_finished(self) -> Bool { @has_quit or @game.is_over() }
+
+// Returns a line for each thing that the computer did.
+fn computer_turn(edit game: Game, level: Level) -> Text {
+  require game.to_play() == :computer
+
+  action = opponent.choose(game.view(:computer), level)
+  var news = "Computer: {narration.describe(game.board, action)}\n"
+  game.play(action) catch _ { panic("the computer chose an illegal action") }
+
+  if game.is_time_for_bait() and bait.choose_target(game.view(:computer)) is some(target) {
+    chamber = game.board.chamber_of(target)
+    game.drop_bait(chamber)
+    news += "The computer drops a feast in {chamber.letter()}, right under {target.label}'s nose.\n"
+  }
+
+  news
+}
+
+// Plays the player's action, and the computer's answer.
+fn Session.play(edit self, action: Action) -> Text {
+  require @game.to_play() == :player
+
+  var news = "You: {narration.describe(@game.board, action)}\n"
+  @game.play(action) catch refusal { return narration.explain(@game.board, refusal) }
+  if not @game.is_over() { news += computer_turn(edit @game, @level) }
+  news + narration.situation(@game)
+}
+
+fn Session.offer_meal(edit self, shrimp: Shrimp) -> Text {
+  board = @game.board
+  if board.refusal(:player, :eat(shrimp)) is some(refusal) {
+    return narration.explain(board, refusal)
+  }
+
+  @diner = shrimp
+  advice.meal_warning(board, shrimp)
+}
+
+pub fn Session.respond(edit self, line: Str) -> Text {
+  require not @is_finished()
+
+  // Only the very next line can accept a meal, so its warning can't go out of date.
+  diner = @diner.take()
+  order = orders.parse(line) catch misread { return misread.message }
+  match order {
+    :act(:eat(shrimp)) => @offer_meal(shrimp)
+    :act(action) => @play(action)
+    :yes if diner is some(shrimp) => @play(:eat(shrimp))
+    :no if diner is some(shrimp) => "{shrimp.label} leaves it. Your order?"
+    :yes | :no => "There's no question to answer. To be offered a meal, try \"pip eat\"."
+    :inspect(shrimp) => advice.about_shrimp(@game.board, shrimp)
+    :reach => advice.reach_by_size(@game.board.sponge)
+    :map => narration.situation(@game)
+    :help => manual.help
+    :rules => manual.rules
+    :quit => {
+      @has_quit = true
+      "You leave the sponge."
+    }
+  }
+}

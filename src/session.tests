@@ -1,0 +1,50 @@
+import ./fixtures { board_with }
+
+// It's the player's turn, and Pip is in A beside a feast.
+fn tempted() -> Session {
+  var board = board_with([(:pip, :a, 1), (:qiu, :b, 3)])
+  board.put_food(:a, :feast)
+  var game = Game(board, [1; 15])
+  game.play(:pass)
+  Session { game, level: :easy }
+}
+
+test "a meal waits for a yes" {
+  var session = tempted()
+  expect session.respond("pip eat").contains("Put out of reach: C D E G H I J\n")
+  expect session.game == tempted().game
+  expect session.respond("y").starts_with("You: Pip eats in A, and grows to size 3.\nComputer: ")
+  expect (session.game.board.size_of(:pip), session.game.round()) == (3, 2)
+}
+
+test "any other answer calls the meal off" {
+  var session = tempted()
+  _ = session.respond("pip eat")
+  _ = session.respond(each("no", "", "nonsense", "pass", "pip b", "qiu eat", "reach"))
+  expect session.respond("yes").starts_with("There's no question to answer.")
+  expect session.game.board.size_of(:pip) == 1
+}
+
+test "a question, a typo or a refused order changes nothing" {
+  (line, reply) = each(
+    ("help", "Each of these takes your turn."),
+    ("rules", "ROUNDS"),
+    ("map", "+---"),
+    ("reach", "A shrimp can't leave its group."),
+    ("vex", "VEX is size 1, in K."),
+    ("pip x", "There's no such chamber."),
+    ("vex l", "VEX isn't one of your shrimp."),
+    ("qiu c", "Qiu (size 3) is too big for every way to C."),
+    ("qiu eat", "There's nothing to eat in B."),
+  )
+  var session = tempted()
+  expect session.respond(line).starts_with(reply)
+  expect session == tempted()
+}
+
+test "bait arrives in round 4" {
+  var session = start(1, :easy).0
+  for _ in 0..2 { expect not session.respond("pass").contains("feast") }
+  expect session.respond("pass").contains("The computer drops a feast in F")
+  expect session.game.board.food_in(:f) == :feast
+}
