@@ -40,20 +40,11 @@ fn legal_actions(atlas: Atlas, board: Board, team: Team) -> List<Action> {
   actions.filter(action => board.refusal(team, action) is none)
 }
 
-// An action, the board that it leads to, and how good that is for the team that takes it.
-data Choice { action: Action, board: Board, rating: Int }
-
-// Returns the choices of the team whose turn it is, with the most promising first.
-fn choices(outlook: Outlook, board: Board, turns_left: Size) -> List<Choice> {
+// Rates the board that an action leads to, for the team whose turn it is.
+fn first_impression(outlook: Outlook, board: Board, turns_left: Size, action: Action) -> Int {
   team = team_to_play(turns_left)
-  sign = if team == outlook.team { 1 } else { -1 }
-  var found = legal_actions(outlook.atlas, board, team).map(action => {
-    next = board.after(team, action)
-    Choice { action, board: next, rating: sign * outlook.rate(next, turns_left - 1) }
-  })
-
-  found.sort_by_int(choice => -choice.rating)
-  found
+  rating = outlook.rate(board.after(team, action), turns_left - 1)
+  if team == outlook.team { rating } else { -rating }
 }
 
 // A negamax search with alpha-beta pruning. The team to play is already sure of a rating of `floor`
@@ -66,16 +57,26 @@ fn search(
   floor: Int,
   ceiling: Int,
 ) -> (Action, Int) {
+  team = team_to_play(turns_left)
+  is_last_step = depth == 1 or turns_left == 1
+  var actions = legal_actions(outlook.atlas, board, team)
+
+  // Trying the most promising first prunes more, and settles a tie in favor of acting sooner.
+  if not is_last_step {
+    actions.sort_by_int(action => -first_impression(outlook, board, turns_left, action))
+  }
+
   var best = Action.pass, best_rating = floor
-  for choice in choices(outlook, board, turns_left) {
-    rating = if depth == 1 or turns_left == 1 {
-      choice.rating
+  for action in actions {
+    rating = if is_last_step {
+      first_impression(outlook, board, turns_left, action)
     } else {
-      -search(outlook, choice.board, turns_left - 1, depth - 1, -ceiling, -best_rating).1
+      next = board.after(team, action)
+      -search(outlook, next, turns_left - 1, depth - 1, -ceiling, -best_rating).1
     }
 
     if rating > best_rating {
-      best = choice.action
+      best = action
       best_rating = rating
     }
 
