@@ -10,6 +10,9 @@ fn cost_of_feast(view: View, shrimp: Shrimp) -> Int {
   from = view.board.chamber_of(shrimp)
   worths = view.guessed_worths()
   lost = reach.lost_by_growing(view.board.sponge, from, size, Food.feast.grows(size))
+
+  // A shrimp that's already somewhere richer than all of them would just be getting a gift.
+  if lost.all(chamber => worths[Int(chamber)] < worths[Int(from)]) { return 0 }
   lost.sum(chamber => worths[Int(chamber)])
 }
 

@@ -27,3 +27,9 @@ test "it doesn't land on other food, or beside the computer's own shrimp" {
 test "a shrimp with nothing left to lose gets no free meal" {
   expect target_on(board_with([(:pip, :c, 3)])) is none
 }
+
+test "nor does one that would be glad to stay where it is" {
+  var view = View { board: board_with([(:pip, :h, 2)]), turns_left: 25, worths: [none; 15] }
+  view.worths[7] = 7
+  expect choose_target(view) is none
+}

@@ -41,6 +41,8 @@ fn computer_turn(edit game: Game, level: Level) -> Text {
 
   if game.is_time_for_bait() and bait.choose_target(game.view(:computer)) is some(target) {
     chamber = game.board.chamber_of(target)
+
+    // allow(slow-guard): The check looks at ten shrimp, three times in a game.
     game.drop_bait(chamber)
     news += "The computer drops a feast in {chamber.letter()}, right under {target.label}'s nose.\n"
   }
