@@ -25,7 +25,6 @@ pub type Refusal =
   | no_food(Shrimp)
   | fully_grown(Shrimp)
   | teammate(Shrimp)
-  | apart(shover: Shrimp, victim: Shrimp)
   | not_larger(shover: Shrimp, victim: Shrimp)
   | does_not_fit(victim: Shrimp, to: Chamber)
 
@@ -104,14 +103,15 @@ fn Board.meal_refusal(self, shrimp: Shrimp) -> Refusal? {
 
 fn Board.shove_refusal(self, shrimp: Shrimp, victim: Shrimp, to: Chamber) -> Refusal? {
   if victim.team == shrimp.team { return :teammate(victim) }
-  if @chamber_of(victim) != @chamber_of(shrimp) { return :apart(shrimp, victim) }
   if @size_of(victim) >= @size_of(shrimp) { return :not_larger(shrimp, victim) }
   if @chamber_of(victim) == to { return :already_there(victim) }
   if not @sponge.admits(@size_of(victim), @chamber_of(victim), to) {
     return :does_not_fit(victim, to)
   }
 
-  none
+  // The shover can swim up to its victim in the same turn.
+  if @chamber_of(shrimp) == @chamber_of(victim) { return none }
+  @swim_refusal(shrimp, @chamber_of(victim))
 }
 
 // Returns none if the team may take this action.
@@ -135,7 +135,7 @@ pub fn Board.play(edit self, team: Team, action: Action) {
     if @size_of(one) != (old self).size_of(one) { action == :eat(one) and one.team == team }
   }
 
-  // A team can only move a rival by having a larger shrimp in the same chamber, and only through
+  // A team can only move a rival by getting a larger shrimp into its chamber, and only through
   // one opening that the rival fits.
   claim every one: Shrimp {
     from = (old self).chamber_of(one)
@@ -150,7 +150,11 @@ pub fn Board.play(edit self, team: Team, action: Action) {
 
   if @refusal(team, action) is some(reason) { fail reason }
   match action {
-    :swim(moved, to) | :shove(_, moved, to) => @bodies[Int(moved)].chamber = to
+    :swim(shrimp, to) => @bodies[Int(shrimp)].chamber = to
+    :shove(shrimp, victim, to) => {
+      @bodies[Int(shrimp)].chamber = @chamber_of(victim)
+      @bodies[Int(victim)].chamber = to
+    }
     :eat(shrimp) => {
       @bodies[Int(shrimp)].size = @size_after_meal(shrimp)
       @larder[Int(@chamber_of(shrimp))] = none

@@ -42,10 +42,9 @@ test "a shrimp slips past a larger rival, but only stops beside an equal or smal
   board.play(:player, :swim(:qiu, :b))
 }
 
-test "a shove needs a smaller rival in the same chamber, and an opening that it fits" {
+test "a shove needs a smaller rival, and an opening that it fits" {
   var board = board_with([(:pip, :g, 3), (:qiu, :g, 2), (:vex, :g, 2), (:wub, :h, 1)])
   expect board.play(:player, :shove(:pip, :qiu, :h)) fails :teammate(:qiu)
-  expect board.play(:player, :shove(:pip, :wub, :i)) fails :apart(:pip, :wub)
   expect board.play(:player, :shove(:qiu, :vex, :h)) fails :not_larger(:qiu, :vex)
   expect board.play(:player, :shove(:pip, :vex, :g)) fails :already_there(:vex)
   for to in [Chamber.f, Chamber.l, Chamber.i] {
@@ -54,6 +53,23 @@ test "a shove needs a smaller rival in the same chamber, and an opening that it 
 
   board.play(:player, :shove(:pip, :vex, :b))
   expect board == board_with([(:pip, :g, 3), (:qiu, :g, 2), (:vex, :b, 2), (:wub, :h, 1)])
+}
+
+test "a shrimp can charge a rival wherever it could swim" {
+  var board = board_with([
+    (:pip, :g, 3),
+    (:qiu, :g, 2),
+    (:vex, :b, 1),
+    (:wub, :h, 1),
+    (:xan, :h, 3),
+    (:yar, :i, 1),
+  ])
+  expect board.play(:player, :shove(:pip, :vex, :a)) fails :no_route(:pip, :b)
+  expect board.play(:player, :shove(:pip, :yar, :j)) fails :too_far(:pip, :i)
+  expect board.play(:player, :shove(:qiu, :wub, :i)) fails :guarded(:qiu, :h)
+
+  board.play(:player, :shove(:pip, :wub, :i))
+  expect (board.chamber_of(:pip), board.chamber_of(:wub)) == (:h, :i)
 }
 
 test "neither team can give orders to the other's shrimp" {

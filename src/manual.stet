@@ -12,7 +12,7 @@ pub const help = """
   Each of these takes your turn. A name's first letter will do.
     pip g              Pip swims to chamber G
     pip eat            see what the meal would cost Pip, then say yes or no
-    pip shove vex c    Pip shoves VEX into chamber C
+    pip shove vex c    Pip swims up to VEX, and shoves it into chamber C
     pass               do nothing
   These are free.
     pip                where Pip, or any shrimp, can go now and as it grows
@@ -23,11 +23,11 @@ pub const help = """
 pub const rules = """
   ROUNDS  There are {round_count}. In each, the computer takes one action, and then you do.
   DOORS   "Pip:2" is size 2, and fits any opening marked (2) or more.
-  SWIM    Size 1 passes up to three openings a turn, size 2 two, and the rest one.
+  SWIM    Size 1 passes three openings a turn, size 2 two, and the rest one.
           A shrimp can slip past a larger rival, but can't stop in its chamber.
   EAT     A crumb adds one size and a feast two, up to 5. Nobody ever shrinks.
-  SHOVE   A shrimp can shove a smaller rival out of the chamber that they share,
-          through any opening that the rival fits.
+  SHOVE   A shrimp can shove a smaller rival through any opening that the rival
+          fits. It can swim to the rival's chamber first, in the same turn.
   SCOUT   A chamber's worth is "?" until one of your shrimp stops there, or one
           of size 1 stops an opening away. The computer has to scout too.
   BAIT    Now and then the computer drops a feast where it would cost you most.

@@ -21,7 +21,9 @@ pub fn describe(board: Board, action: Action) -> Text {
     }
     :shove(shrimp, victim, to) => {
       place = board.chamber_of(victim).letter()
-      "{shrimp.label} shoves {victim.label} out of {place} and into {to.letter()}!"
+      from = board.chamber_of(shrimp).letter()
+      approach = if from == place { "" } else { " charges in from {from}, and" }
+      "{shrimp.label}{approach} shoves {victim.label} out of {place} and into {to.letter()}!"
     }
     :pass => "pass."
   }
@@ -41,7 +43,6 @@ pub fn explain(board: Board, refusal: Refusal) -> Text {
     :no_food(shrimp) => "There's nothing to eat in {board.chamber_of(shrimp).letter()}."
     :fully_grown(shrimp) => "{shrimp.label} is fully grown."
     :teammate(shrimp) => "{shrimp.label} is on your own team."
-    :apart(shrimp, victim) => "{shrimp.label} isn't in the same chamber as {victim.label}."
     :not_larger(shrimp, victim) =>
       "{with_size(board, shrimp)} is too small to shove {with_size(board, victim)}."
     :does_not_fit(victim, to) => {

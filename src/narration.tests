@@ -17,9 +17,11 @@ test "the computer's chamber is only given a worth at the end, along with the re
 }
 
 test "actions and refusals name the shrimp, sizes and chambers that matter" {
-  board = board_with([(:pip, :g, 3), (:vex, :g, 2)])
+  board = board_with([(:pip, :g, 3), (:vex, :g, 2), (:wub, :h, 1)])
   expect describe(board, :swim(:pip, :h)) == "Pip swims from G to H."
   expect describe(board, :shove(:pip, :vex, :b)) == "Pip shoves VEX out of G and into B!"
+  expect describe(board, :shove(:pip, :wub, :i))
+    == "Pip charges in from G, and shoves WUB out of H and into I!"
   expect explain(board, :too_far(:pip, :i)) == "I is too far: Pip (size 3) swims 1 opening a turn."
   expect explain(board, :does_not_fit(:vex, :f))
     == "There's no opening from G to F that VEX (size 2) fits."

@@ -23,15 +23,13 @@ fn legal_actions(atlas: Atlas, board: Board, team: Team) -> List<Action> {
     if shrimp.team != team { continue }
     from = board.chamber_of(shrimp)
     actions.push(:eat(shrimp))
-    for to in Chamber.all {
-      if atlas.turns_to_swim(board.size_of(shrimp), from, to) == 1 {
-        actions.push(:swim(shrimp, to))
-      }
-
-      if not from.is_beside(to) { continue }
+    for stop in Chamber.all {
+      if atlas.turns_to_swim(board.size_of(shrimp), from, stop) is not some(0 | 1) { continue }
+      actions.push(:swim(shrimp, stop))
       for victim in Shrimp.all {
-        if victim.team != team and board.chamber_of(victim) == from {
-          actions.push(:shove(shrimp, victim, to))
+        if victim.team == team or board.chamber_of(victim) != stop { continue }
+        for to in Chamber.all {
+          if stop.is_beside(to) { actions.push(:shove(shrimp, victim, to)) }
         }
       }
     }

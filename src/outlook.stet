@@ -56,7 +56,7 @@ fn Outlook.is_threatened(
     rival.team != shrimp.team
       and board.size_of(rival) > board.size_of(shrimp)
       and @turns_to_enter(board, rival, chamber) is some(turns)
-      and turns < turns_of(rival.team, turns_left)
+      and max(turns, 1) <= turns_of(rival.team, turns_left)
   })
 }
 
