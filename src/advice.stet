@@ -20,10 +20,10 @@ spec fn can_reach(board: Board, shrimp: Shrimp, to: Chamber) -> Bool {
 
 // The cost that's worked out beforehand is just what the real meal takes away.
 pub proof fn the_cost_is_exact(board: Board, shrimp: Shrimp, to: Chamber) {
-  require board.refusal(shrimp.team, :eat(shrimp)) is none
-  claim cost_of_meal(board, shrimp).has(to)
-    == (can_reach(board, shrimp, to)
-      and not can_reach(board.after(shrimp.team, :eat(shrimp)), shrimp, to))
+  claim if cost_of_meal(board, shrimp) returns cost
+      and board.after(shrimp.team, :eat(shrimp)) returns fed {
+    cost.has(to) == (can_reach(board, shrimp, to) and not can_reach(fed, shrimp, to))
+  }
 }
 
 pub fn meal_warning(board: Board, shrimp: Shrimp) -> Text {

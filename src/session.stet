@@ -73,6 +73,16 @@ fn Session.offer_meal(edit self, shrimp: Shrimp) -> Text {
 pub fn Session.respond(edit self, line: Str) -> Text {
   require not @is_finished()
 
+  // One of the player's shrimp only grows if it's the diner, and it's only the diner straight after
+  // a reply that was its warning, for the board as it still is.
+  claim every one: Shrimp {
+    if one.team == :player and @game.board.size_of(one) != (old self).game.board.size_of(one) {
+      old @diner == one
+    }
+  }
+
+  claim if @diner is some(one) { result == advice.meal_warning(@game.board, one) }
+
   // Only the very next line can accept a meal, so its warning can't go out of date.
   diner = @diner.take()
   order = orders.parse(line) catch misread { return misread.message }
