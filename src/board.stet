@@ -33,26 +33,21 @@ pub type Board {
   bodies: [Body; shrimp_count],
   larder: [Food?; chamber_count],
 }
-  // The openings never change.
-  claim every pub method { @sponge == old @sponge }
+  claim every pub method { nobody_shrank(old self, self) }
+  claim every pub method { everybody_fitted(old self, self) }
 
-  // No shrimp ever shrinks.
-  claim every pub method {
-    every one: Shrimp { @size_of(one) >= (old self).size_of(one) }
-  }
+pub spec fn nobody_shrank(was: Board, now: Board) -> Bool {
+  every one: Shrimp { now.size_of(one) >= was.size_of(one) }
+}
 
-  // Wherever a shrimp ends up, it had a way there with no opening smaller than itself.
-  claim every pub method {
-    every one: Shrimp {
-      reach.has_route_within(
-        @sponge,
-        @size_of(one),
-        (old self).chamber_of(one),
-        @chamber_of(one),
-        speed(@size_of(one)),
-      )
-    }
+// The openings are the same, and each shrimp had a way to where it is now, of at most one swim and
+// with no opening smaller than itself.
+pub spec fn everybody_fitted(was: Board, now: Board) -> Bool {
+  now.sponge == was.sponge and every one: Shrimp {
+    size = now.size_of(one)
+    reach.has_route_within(now.sponge, size, was.chamber_of(one), now.chamber_of(one), speed(size))
   }
+}
 
 pub fn Board.new(sponge: Sponge, bodies: [Body; shrimp_count]) -> Board {
   Board { sponge, bodies, larder: [none; chamber_count] }

@@ -1,7 +1,7 @@
 // A whole game: whose turn it is, and what each team has scouted.
 import arrays
 import random
-import ./board { Action, Board }
+import ./board { Action, Board, everybody_fitted, nobody_shrank }
 import ./layout
 import ./scoring { Worth, Worths }
 import ./shrimp { Shrimp, Team }
@@ -19,6 +19,10 @@ pub type Game {
   worths: Worths,
   scouted: [[Bool; chamber_count]; Team.all.size],
 }
+  // A game can't get around the board's rules by replacing the board.
+  claim every pub method {
+    nobody_shrank(old @board, @board) and everybody_fitted(old @board, @board)
+  }
 
 // All that one team knows about a game. A worth that it hasn't scouted is none.
 pub data View { board: Board, turns_left: Size, worths: [Worth?; chamber_count] }
