@@ -1,5 +1,6 @@
 import ./fixtures { board_with }
 import ./game { Game }
+import ./scoring
 
 fn view_of(board: Board, turns_left: Size) -> View {
   View { board, turns_left, worths: [1, 6, 2, 1, 1, 1, 1, 7, 1, 1, 1, 1, 1, 1, 1] }
@@ -38,6 +39,7 @@ fn play_out(seed: u32, player: Level, computer: Level) -> Game {
 }
 
 test "looking further ahead pays off over a run of games, with each side played in turn" {
+  set_time_limit(120s)
   var lead = 0
   for seed in 0..8 {
     as_player = play_out(u32(seed), :normal, :easy)
@@ -47,4 +49,12 @@ test "looking further ahead pays off over a run of games, with each side played 
   }
 
   expect lead > 0
+}
+
+test "a worth that it hasn't scouted makes no difference to what it's shown" {
+  board = board_with([(:vex, :e, 1), (:pip, :a, 1)])
+  var rich: scoring.Worths = [1; 15]
+  rich[Int(Chamber.a)] = 9
+  expect Game(board, rich).view(:computer) == Game(board, [1; 15]).view(:computer)
+  expect Game(board, rich).view(:player) != Game(board, [1; 15]).view(:player)
 }

@@ -1,4 +1,6 @@
+import random
 import ./fixtures { board_with }
+import ./sponge { Chamber }
 
 // It's the player's turn, and Pip is in A beside a feast.
 fn tempted() -> Session {
@@ -47,4 +49,28 @@ test "bait arrives in round 4" {
   for _ in 0..2 { expect not session.respond("pass").contains("feast") }
   expect session.respond("pass").contains("The computer drops a feast in F")
   expect session.game.board.food_in(:f) == :feast
+}
+
+fn random_line(edit rng: random.Rng) -> Text {
+  who = Shrimp.all[rng.below(5)].name
+  to = Chamber.all[rng.below(15)].name
+  match rng.below(5) {
+    0 => "{who} {to}"
+    1 => "{who} eat"
+    2 => "yes"
+    else => "{who} shove {Shrimp.all[rng.below(10)].name} {to}"
+  }
+}
+
+test "games of random orders reach a result, and only an accepted order changes anything" {
+  set_time_limit(120s)
+  for seed in 0..20 {
+    var session = start(u32(seed), :easy).0, rng = random.new(seed)
+    while not session.is_finished() {
+      was = session.game
+      reply = session.respond(random_line(edit rng))
+      expect reply.starts_with("You: ") == (session.game != was)
+      expect reply.contains("The game is over.") == session.is_finished()
+    }
+  }
 }
