@@ -76,7 +76,6 @@ pub fn region(sponge: Sponge, size: BodySize, from: Chamber) -> Region {
   var found = Region.only(from)
   spec var steps = 0
   loop {
-    invariant steps >= 0
     invariant every to: Chamber {
       found.has(to) == has_route_within(sponge, size, from, to, steps)
     }
