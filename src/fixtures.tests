@@ -1,5 +1,4 @@
 // What several modules' tests start from.
-import arrays
 import ./board { Board }
 import ./shrimp { Body, Shrimp }
 import ./sponge { BodySize, Chamber, Sponge, Width, chamber_count, columns }
@@ -41,7 +40,8 @@ pub fn Walls.sponge(self) -> Sponge {
 
 // Puts these shrimp in the small sponge. The rest wait in the bottom row, where none has a partner.
 pub fn board_with(placed: [(Shrimp, Chamber, BodySize)]) -> Board {
-  var bodies = arrays.map(Shrimp.all, one => Body { chamber: Chamber.all[10 + Int(one) % 5] })
+  var bodies = [Body { chamber: :k }; 10]
+  for at in 0..10 { bodies[at].chamber = Chamber.all[10 + at % 5] }
   for (one, chamber, size) in placed { bodies[Int(one)] = Body { chamber, size } }
   Board(small_sponge(), bodies)
 }

@@ -1,5 +1,4 @@
 // A whole game: whose turn it is, and what each team has scouted.
-import arrays
 import random
 import ./board { Action, Board, everybody_fitted, nobody_shrank }
 import ./layout
@@ -28,14 +27,22 @@ pub type Game {
 pub data View { board: Board, turns_left: Size, worths: [Worth?; chamber_count] }
 
 // Takes each chamber that hasn't been scouted to be a middling one.
-pub fn View.guessed_worths(self) -> Worths { arrays.map(@worths, worth => worth else 3) }
+pub fn View.guessed_worths(self) -> Worths {
+  var guesses: Worths = [3; chamber_count]
+  for at, worth in @worths {
+    if worth is some(known) { guesses[at] = known }
+  }
+
+  guesses
+}
 
 pub fn team_to_play(turns_left: Size) -> Team {
   if turns_left % 2 == 0 { :computer } else { :player }
 }
 
 pub fn Game.new(board: Board, worths: Worths) -> Game {
-  known = arrays.map(Chamber.all, chamber => chamber == layout.heart)
+  var known = [false; chamber_count]
+  known[Int(layout.heart)] = true
   var game = Game { board, turns_left: 2 * round_count, worths, scouted: [known, known] }
   game.scout()
   game
@@ -68,10 +75,10 @@ fn Game.scout(edit self) {
 
 // Nothing stays hidden once the game is over.
 pub fn Game.view(self, team: Team) -> View {
-  worths = arrays.map(Chamber.all, chamber => {
-    is_known = @is_over() or @scouted[Int(team)][Int(chamber)]
-    if is_known { some(@worths[Int(chamber)]) } else { none }
-  })
+  var worths: [Worth?; chamber_count] = [none; chamber_count]
+  for at, worth in @worths {
+    if @is_over() or @scouted[Int(team)][at] { worths[at] = worth }
+  }
 
   View { board: @board, turns_left: @turns_left, worths }
 }

@@ -1,10 +1,9 @@
 // Grows a new sponge. Its openings and food look the same from both teams' homes.
-import arrays
 import random { Rng }
 import ./board { Board }
 import ./reach
 import ./scoring { Worth, Worths }
-import ./shrimp { Body, Shrimp, Team }
+import ./shrimp { Body, Shrimp, Team, shrimp_count }
 import ./sponge { Chamber, Sponge, Width, chamber_count }
 
 // The chamber in the middle, which both teams know is the richest.
@@ -68,7 +67,10 @@ pub fn deal_board(edit rng: Rng) -> Board {
   var sponge = deal_openings(edit rng)
   while not is_worth_playing(sponge) { sponge = deal_openings(edit rng) }
 
-  var board = Board(sponge, arrays.map(Shrimp.all, one => Body { chamber: home(one.team) }))
+  var bodies = [Body { chamber: heart }; shrimp_count]
+  for at, one in Shrimp.all { bodies[at].chamber = home(one.team) }
+
+  var board = Board(sponge, bodies)
   for chamber in rng.sample(near_half, dealt_crumbs) {
     board.put_food(chamber, :crumb)
     board.put_food(opposite(chamber), :crumb)

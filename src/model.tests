@@ -1,5 +1,4 @@
 // Compares the board and the scoring with a plain model of the rules, as the manual words them.
-import arrays
 import sim
 import ./board { Action, Board, Food }
 import ./fixtures { Walls }
@@ -93,7 +92,11 @@ fn some_action() -> Action {
 }
 
 test "the rules agree with the model, on any sponge" (walls: Walls) {
-  bodies = arrays.map(Shrimp.all, _ => Body { chamber: some_chamber(), size: 1 + Sim.below(3) })
+  var bodies = [Body { chamber: :a }; 10]
+  for edit body in bodies {
+    body = Body { chamber: some_chamber(), size: 1 + Sim.below(3) }
+  }
+
   var board = Board(walls.sponge(), bodies)
   var model = Model {
     walls,

@@ -1,5 +1,4 @@
 // Where a shrimp of each size can get to. Only the openings count here, and not other shrimp.
-import arrays
 import ./sponge { BodySize, Chamber, Sponge, chamber_count }
 
 // Whether a route of at most `steps` openings joins two chambers, with none narrower than `size`.
@@ -38,15 +37,27 @@ fn Region.only(chamber: Chamber) -> Region {
 pub fn Region.has(self, chamber: Chamber) -> Bool { @members[Int(chamber)] }
 pub fn Region.chambers(self) -> List<Chamber> { Chamber.all.filter(chamber => @has(chamber)) }
 
+spec fn Region.opens_into(self, sponge: Sponge, size: Int, to: Chamber) -> Bool {
+  any via: Chamber { @has(via) and sponge.width(via, to) >= size }
+}
+
 // Returns this region, with the chambers that are one opening away from it.
 fn Region.spread(self, sponge: Sponge, size: BodySize) -> Region {
   claim every to: Chamber {
-    result.has(to) == (@has(to) or any via: Chamber { @has(via) and sponge.width(via, to) >= size })
+    result.has(to) == (@has(to) or @opens_into(sponge, size, to))
   }
 
-  members = arrays.map(Chamber.all, to => {
-    @has(to) or Chamber.all.any(via => @has(via) and sponge.admits(size, via, to))
-  })
+  var members = @members
+  for at, to in Chamber.all {
+    invariant every chamber: Chamber {
+      members[Int(chamber)]
+        == (@has(chamber) or (Int(chamber) < at and @opens_into(sponge, size, chamber)))
+    }
+
+    if Chamber.all.any(via => @has(via) and sponge.admits(size, via, to)) {
+      members[Int(to)] = true
+    }
+  }
 
   Region { members }
 }
