@@ -49,6 +49,59 @@ pub spec fn everybody_fitted(was: Board, now: Board) -> Bool {
   }
 }
 
+// What the manual allows. It's kept apart from `refusal`, so that a slip there can't change both.
+pub spec fn is_legal(board: Board, team: Team, action: Action) -> Bool {
+  match action {
+    :swim(shrimp, to) => shrimp.team == team and may_swim(board, shrimp, to)
+    :eat(shrimp) => shrimp.team == team
+      and board.food_in(board.chamber_of(shrimp)) is not none
+      and board.size_of(shrimp) < 5
+    :shove(shrimp, victim, to) => {
+      place = board.chamber_of(victim)
+      shrimp.team == team
+        and victim.team != team
+        and board.size_of(shrimp) > board.size_of(victim)
+        and (board.chamber_of(shrimp) == place or may_swim(board, shrimp, place))
+        and to != place
+        and board.sponge.width(place, to) >= board.size_of(victim)
+    }
+    :pass => true
+  }
+}
+
+spec fn may_swim(board: Board, shrimp: Shrimp, to: Chamber) -> Bool {
+  size = board.size_of(shrimp)
+  from = board.chamber_of(shrimp)
+  to != from
+    and reach.has_route_within(board.sponge, size, from, to, max(4 - size, 1))
+    and every rival: Shrimp {
+      if rival.team != shrimp.team and board.chamber_of(rival) == to {
+        board.size_of(rival) <= size
+      }
+    }
+}
+
+// The action had its whole effect, on the shrimp and on the food, and nothing else changed.
+pub spec fn was_carried_out(was: Board, action: Action, now: Board) -> Bool {
+  now.sponge == was.sponge
+    and every one: Shrimp {
+      now.chamber_of(one) == match action {
+        :swim(shrimp, to) if shrimp == one => to
+        :shove(_, victim, to) if victim == one => to
+        :shove(shrimp, victim, _) if shrimp == one => was.chamber_of(victim)
+        else => was.chamber_of(one)
+      }
+    }
+    and every one: Shrimp {
+      now.size_of(one)
+        == if action == :eat(one) { was.size_after_meal(one) } else { was.size_of(one) }
+    }
+    and every chamber: Chamber {
+      is_eaten = action is :eat(shrimp) and was.chamber_of(shrimp) == chamber
+      now.food_in(chamber) == if is_eaten { none } else { was.food_in(chamber) }
+    }
+}
+
 pub fn Board.new(sponge: Sponge, bodies: [Body; shrimp_count]) -> Board {
   Board { sponge, bodies, larder: [none; chamber_count] }
 }
@@ -73,6 +126,12 @@ pub fn Board.is_guarded_against(self, shrimp: Shrimp, chamber: Chamber) -> Bool 
 pub fn Food.grows(self, size: BodySize) -> BodySize { min(size + @growth, largest_size) }
 
 pub fn Board.size_after_meal(self, shrimp: Shrimp) -> BodySize {
+  claim result == match @food_in(@chamber_of(shrimp)) {
+    some(:crumb) => min(@size_of(shrimp) + 1, 5)
+    some(:feast) => min(@size_of(shrimp) + 2, 5)
+    none => @size_of(shrimp)
+  }
+
   food = @food_in(@chamber_of(shrimp)) else return @size_of(shrimp)
   food.grows(@size_of(shrimp))
 }
@@ -111,6 +170,8 @@ fn Board.shove_refusal(self, shrimp: Shrimp, victim: Shrimp, to: Chamber) -> Ref
 
 // Returns none if the team may take this action.
 pub fn Board.refusal(self, team: Team, action: Action) -> Refusal? {
+  claim (result is none) == is_legal(self, team, action)
+
   match action {
     :swim(shrimp, _) | :eat(shrimp) | :shove(shrimp, _, _) if shrimp.team != team =>
       :not_yours(shrimp)
@@ -124,6 +185,10 @@ pub fn Board.refusal(self, team: Team, action: Action) -> Refusal? {
 pub fn Board.play(edit self, team: Team, action: Action) {
   claim fails == ((old self).refusal(team, action) is not none)
   claim if fails { self == old self }
+
+  // Every legal action is accepted, and no other.
+  claim succeeds == is_legal(old self, team, action)
+  claim if succeeds { was_carried_out(old self, action, self) }
 
   // A shrimp only grows when its own team tells it to eat.
   claim every one: Shrimp {

@@ -1,6 +1,6 @@
 // A whole game: whose turn it is, and what each team has scouted.
 import random
-import ./board { Action, Board, everybody_fitted, nobody_shrank }
+import ./board { Action, Board, everybody_fitted, is_legal, nobody_shrank, was_carried_out }
 import ./layout
 import ./scoring { Worth, Worths }
 import ./shrimp { Shrimp, Team }
@@ -92,6 +92,10 @@ pub fn Game.play(edit self, action: Action) {
   // A refused action doesn't use up the turn.
   claim if fails { self == old self }
   claim if succeeds { @turns_left == old @turns_left - 1 }
+
+  // The same rules hold for both teams.
+  claim succeeds == is_legal(old @board, (old self).to_play(), action)
+  claim if succeeds { was_carried_out(old @board, action, @board) }
 
   @board.play(@to_play(), action)
   @turns_left -= 1
