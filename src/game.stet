@@ -22,6 +22,7 @@ pub type Game {
   claim every pub method {
     nobody_shrank(old @board, @board) and everybody_fitted(old @board, @board)
   }
+  claim every pub method { @worths == old @worths }
 
 // All that one team knows about a game. A worth that it hasn't scouted is none.
 pub data View { board: Board, turns_left: Size, worths: [Worth?; chamber_count] }
@@ -83,7 +84,11 @@ pub fn Game.view(self, team: Team) -> View {
   View { board: @board, turns_left: @turns_left, worths }
 }
 
-pub fn Game.score(self, team: Team) -> Int { scoring.score(@board, @worths, team) }
+pub fn Game.score(self, team: Team) -> Int {
+  claim result == scoring.total(@board, @worths, team)
+
+  scoring.score(@board, @worths, team)
+}
 
 // Takes an action for the team whose turn it is.
 pub fn Game.play(edit self, action: Action) {

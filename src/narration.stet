@@ -66,6 +66,13 @@ fn holdings(view: View, team: Team) -> Text {
 }
 
 fn verdict(game: Game) -> Text {
+  // The higher total wins, and is given first.
+  claim result == match (game.score(:player) - game.score(:computer)).sign() {
+    1 => "You win, {game.score(:player)} to {game.score(:computer)}!"
+    0 => "It's a draw, at {game.score(:player)} each."
+    else => "The computer wins, {game.score(:computer)} to {game.score(:player)}."
+  }
+
   yours = game.score(:player)
   theirs = game.score(:computer)
   if yours > theirs { return "You win, {yours} to {theirs}!" }
@@ -75,6 +82,8 @@ fn verdict(game: Game) -> Text {
 
 // The picture, who holds what, and the round or the result.
 pub fn situation(game: Game) -> Text {
+  claim if game.is_over() { result.ends_with(verdict(game)) }
+
   view = game.view(:player)
   status = if game.is_over() {
     "The game is over. {verdict(game)}"

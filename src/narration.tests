@@ -16,6 +16,31 @@ test "the computer's chamber is only given a worth at the end, along with the re
     == "You hold A (4pt). The computer holds E ({worth}pt).\nThe game is over. {ending}"
 }
 
+test "a contested chamber is listed for the heavier pair alone, and a tied one for neither" {
+  board = board_with([
+    (:pip, :a, 2),
+    (:qiu, :a, 1),
+    (:vex, :a, 1),
+    (:wub, :a, 1),
+    (:roo, :b, 1),
+    (:sal, :b, 1),
+    (:xan, :b, 1),
+    (:yar, :b, 1),
+  ])
+  expect last_lines(Game(board, [4; 15])).lines()[0]
+    == "You hold A (4pt). The computer holds nothing."
+}
+
+test "two chambers are both listed, and add up in the result" {
+  board = board_with([(:pip, :a, 1), (:qiu, :a, 1), (:roo, :o, 1)])
+  var worths: scoring.Worths = [4; 15]
+  worths[Int(Chamber.o)] = 9
+  var game = Game(board, worths)
+  while not game.is_over() { game.play(:pass) }
+  expect last_lines(game)
+    == "You hold A (4pt) and O (9pt). The computer holds nothing.\nThe game is over. You win, 13 to 0!"
+}
+
 test "actions and refusals name the shrimp, sizes and chambers that matter" {
   board = board_with([(:pip, :g, 3), (:vex, :g, 2), (:wub, :h, 1)])
   expect describe(board, :swim(:pip, :h)) == "Pip swims from G to H."

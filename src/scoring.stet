@@ -12,6 +12,19 @@ pub fn pair_weight(board: Board, team: Team, chamber: Chamber) -> Int {
   claim (result > 0) == has_pair(board, team, chamber)
   claim result >= 0
 
+  // It's the weight of a pair that's there, and no pair there weighs more.
+  claim result == 0 or any one: Shrimp {
+    any other: Shrimp {
+      is_pair(board, team, chamber, one, other) and result == weight(board, one, other)
+    }
+  }
+
+  claim every one: Shrimp {
+    every other: Shrimp {
+      if is_pair(board, team, chamber, one, other) { weight(board, one, other) <= result }
+    }
+  }
+
   var largest = 0, second = 0
   for one in Shrimp.all {
     if one.team != team or board.chamber_of(one) != chamber { continue }
@@ -27,10 +40,40 @@ spec fn has_pair(board: Board, team: Team, chamber: Chamber) -> Bool {
   Shrimp.all.count(one => one.team == team and board.chamber_of(one) == chamber) >= 2
 }
 
+spec fn is_pair(board: Board, team: Team, chamber: Chamber, one: Shrimp, other: Shrimp) -> Bool {
+  one != other
+    and one.team == team
+    and other.team == team
+    and board.chamber_of(one) == chamber
+    and board.chamber_of(other) == chamber
+}
+
+spec fn weight(board: Board, one: Shrimp, other: Shrimp) -> Int {
+  board.size_of(one) + board.size_of(other)
+}
+
+// Whether the team has a pair in the chamber that outweighs every pair that its rival has there.
+pub spec fn has_heavier_pair(board: Board, team: Team, chamber: Chamber) -> Bool {
+  opaque
+
+  any one: Shrimp {
+    any other: Shrimp {
+      is_pair(board, team, chamber, one, other) and every rival: Shrimp {
+        every partner: Shrimp {
+          if is_pair(board, team.rival(), chamber, rival, partner) {
+            weight(board, rival, partner) < weight(board, one, other)
+          }
+        }
+      }
+    }
+  }
+}
+
 // A team holds a chamber if it has the only pair there, or the heavier one.
 pub fn holds(board: Board, team: Team, chamber: Chamber) -> Bool {
   claim if result { has_pair(board, team, chamber) }
   claim if has_pair(board, team, chamber) and not has_pair(board, team.rival(), chamber) { result }
+  claim result == has_heavier_pair(board, team, chamber)
 
   pair_weight(board, team, chamber) > pair_weight(board, team.rival(), chamber)
 }
@@ -39,11 +82,34 @@ pub fn points(board: Board, worths: Worths, team: Team, chamber: Chamber) -> Int
   if holds(board, team, chamber) { worths[Int(chamber)] } else { 0 }
 }
 
+// The worth of each chamber where the team has the heavier pair, counted once.
+pub spec fn total(board: Board, worths: Worths, team: Team) -> Int {
+  Chamber.all.sum(chamber => {
+    if has_heavier_pair(board, team, chamber) { worths[Int(chamber)] } else { 0 }
+  })
+}
+
 pub fn score(board: Board, worths: Worths, team: Team) -> Int {
+  claim result == total(board, worths, team)
+
   Chamber.all.sum(chamber => points(board, worths, team, chamber))
 }
 
 pub proof fn a_chamber_scores_for_at_most_one_team(board: Board, worths: Worths, chamber: Chamber) {
   claim points(board, worths, :player, chamber) == 0
     or points(board, worths, :computer, chamber) == 0
+}
+
+// The two totals together count each chamber that somebody holds just once.
+pub proof fn the_totals_share_no_chamber(board: Board, worths: Worths) {
+  claim total(board, worths, :player) + total(board, worths, :computer)
+    == Chamber.all.sum(chamber => if is_held(board, chamber) { worths[Int(chamber)] } else { 0 })
+
+  prove every chamber: Chamber {
+    not (has_heavier_pair(board, :player, chamber) and has_heavier_pair(board, :computer, chamber))
+  }
+}
+
+spec fn is_held(board: Board, chamber: Chamber) -> Bool {
+  has_heavier_pair(board, :player, chamber) or has_heavier_pair(board, :computer, chamber)
 }
