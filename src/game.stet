@@ -42,6 +42,12 @@ pub fn team_to_play(turns_left: Size) -> Team {
 }
 
 pub fn Game.new(board: Board, worths: Worths) -> Game {
+  claim every team: Team {
+    every chamber: Chamber {
+      result.has_scouted(team, chamber) == (chamber == :h or is_in_sight(board, team, chamber))
+    }
+  }
+
   var known = [false; chamber_count]
   known[Int(layout.heart)] = true
   var game = Game { board, turns_left: 2 * round_count, worths, scouted: [known, known] }
@@ -66,16 +72,58 @@ pub fn sees(board: Board, shrimp: Shrimp, chamber: Chamber) -> Bool {
   from == chamber or (board.size_of(shrimp) == 1 and board.sponge.admits(1, from, chamber))
 }
 
-fn Game.scout(edit self) {
-  for one in Shrimp.all {
-    for chamber in Chamber.all {
-      if sees(@board, one, chamber) { @scouted[Int(one.team)][Int(chamber)] = true }
+// Whether one of the team is in the chamber, or is of size 1 and an opening away from it.
+spec fn is_in_sight(board: Board, team: Team, chamber: Chamber) -> Bool {
+  any one: Shrimp {
+    from = board.chamber_of(one)
+    one.team == team
+      and (from == chamber or (board.size_of(one) == 1 and board.sponge.width(from, chamber) > 0))
+  }
+}
+
+spec fn Game.has_scouted(self, team: Team, chamber: Chamber) -> Bool {
+  @scouted[Int(team)][Int(chamber)]
+}
+
+// Each team knows what it knew before, and what it has in sight now, and no more.
+spec fn scouted_fairly(was: Game, now: Game) -> Bool {
+  every team: Team {
+    every chamber: Chamber {
+      now.has_scouted(team, chamber)
+        == (was.has_scouted(team, chamber) or is_in_sight(now.board, team, chamber))
     }
+  }
+}
+
+fn Game.scout(edit self) {
+  claim scouted_fairly(old self, self)
+
+  for team in Team.all { look_around(edit @scouted[Int(team)], @board, team) }
+}
+
+fn look_around(edit scouted: [Bool; chamber_count], board: Board, team: Team) {
+  claim every chamber: Chamber {
+    scouted[Int(chamber)] == ((old scouted)[Int(chamber)] or is_in_sight(board, team, chamber))
+  }
+
+  for at, chamber in Chamber.all {
+    invariant every other: Chamber {
+      scouted[Int(other)]
+        == ((old scouted)[Int(other)] or (Int(other) < at and is_in_sight(board, team, other)))
+    }
+
+    if Shrimp.all.any(one => one.team == team and sees(board, one, chamber)) { scouted[at] = true }
   }
 }
 
 // Nothing stays hidden once the game is over.
 pub fn Game.view(self, team: Team) -> View {
+  claim result.board == @board and result.turns_left == @turns_left
+  claim every chamber: Chamber {
+    is_known = @turns_left == 0 or @has_scouted(team, chamber)
+    result.worths[Int(chamber)] == if is_known { @worths[Int(chamber)] } else { none }
+  }
+
   var worths: [Worth?; chamber_count] = [none; chamber_count]
   for at, worth in @worths {
     if @is_over() or @scouted[Int(team)][at] { worths[at] = worth }
@@ -101,6 +149,7 @@ pub fn Game.play(edit self, action: Action) {
   // The same rules hold for both teams.
   claim succeeds == is_legal(old @board, (old self).to_play(), action)
   claim if succeeds { was_carried_out(old @board, action, @board) }
+  claim if succeeds { scouted_fairly(old self, self) }
 
   @board.play(@to_play(), action)
   @turns_left -= 1
@@ -120,6 +169,8 @@ pub fn Game.is_time_for_bait(self) -> Bool { @to_play() == :player and bait_roun
 
 pub fn Game.drop_bait(edit self, chamber: Chamber) {
   require @is_time_for_bait() and may_bait(@board, chamber)
+
+  claim @scouted == old @scouted
 
   @board.put_food(chamber, :feast)
 }

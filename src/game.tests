@@ -29,3 +29,10 @@ test "a team remembers what it has scouted, and doesn't share it" {
   expect game.known_to(:computer) == [:a, :b, :c, :d, :f, :h]
   expect game.known_to(:player) == [:h]
 }
+
+test "a shrimp that's shoved scouts where it lands, at once" {
+  var game = Game(board_with([(:pip, :b, 1), (:vex, :b, 2)]), [3; 15])
+  game.play(:shove(:vex, :pip, :c))
+  expect game.known_to(:player) == [:a, :b, :c, :d, :g, :h]
+  expect game.known_to(:computer) == [:b, :h]
+}
