@@ -149,6 +149,7 @@ pub fn Game.play(edit self, action: Action) {
   // The same rules hold for both teams.
   claim succeeds == is_legal(old @board, (old self).to_play(), action)
   claim if succeeds { was_carried_out(old @board, action, @board) }
+  claim if succeeds { @board == (old @board).after((old self).to_play(), action) }
   claim if succeeds { scouted_fairly(old self, self) }
 
   @board.play(@to_play(), action)
@@ -167,10 +168,16 @@ pub fn may_bait(board: Board, chamber: Chamber) -> Bool {
 
 pub fn Game.is_time_for_bait(self) -> Bool { @to_play() == :player and bait_rounds.has(@round()) }
 
+pub spec fn with_feast(board: Board, chamber: Chamber) -> Board {
+  var baited = board
+  baited.put_food(chamber, :feast)
+  baited
+}
+
 pub fn Game.drop_bait(edit self, chamber: Chamber) {
   require @is_time_for_bait() and may_bait(@board, chamber)
 
-  claim @scouted == old @scouted
+  claim self == Game { ..old self, board: with_feast(old @board, chamber) }
 
   @board.put_food(chamber, :feast)
 }

@@ -97,3 +97,11 @@ pub fn situation(game: Game) -> Text {
     {status}
     """
 }
+
+// Until the game is over, the player is shown nothing of a worth that only the computer has
+// scouted.
+pub proof fn the_player_cannot_peek(one: Game, other: Game) {
+  require one.view(:player) == other.view(:player), not one.is_over()
+
+  claim situation(one) == situation(other)
+}

@@ -2,7 +2,7 @@
 import ./advice
 import ./bait
 import ./board { Action }
-import ./game { Game }
+import ./game { Game, View, with_feast }
 import ./manual
 import ./narration
 import ./opponent { Level }
@@ -35,6 +35,22 @@ pub fn Session.is_finished(self) -> Bool { @has_quit or @game.is_over() }
 fn computer_turn(edit game: Game, level: Level) -> Text {
   require game.to_play() == :computer
 
+  // The board changes by the action that it chose from its own view at this level, and then in
+  // rounds 4, 8 and 12 by one feast, which it also placed from its own view.
+  spec seen = (old game).view(:computer)
+  spec played = seen.board.after(:computer, opponent.choose(seen, level))
+  claim {
+    target = bait.choose_target(View { ..game.view(:computer), board: played })
+    game.board
+      == if game.round() is 4 | 8 | 12 and target is some(one) {
+        with_feast(played, played.chamber_of(one))
+      } else {
+        played
+      }
+  }
+
+  claim game.turns_left == old game.turns_left - 1
+
   action = opponent.choose(game.view(:computer), level)
   var news = "Computer: {narration.describe(game.board, action)}\n"
   game.play(action) catch _ { panic("the computer chose an illegal action") }
@@ -48,6 +64,24 @@ fn computer_turn(edit game: Game, level: Level) -> Text {
   }
 
   news
+}
+
+// Takes the computer's turn in two games that look the same to it, whatever worths they hide.
+// The program never calls this. It's here for its claim.
+pub fn the_computer_cannot_peek(edit one: Game, edit other: Game, level: Level) -> Bool {
+  claim result
+
+  if one.view(:computer) != other.view(:computer) { return true }
+  _ = computer_turn(edit one, level)
+  _ = computer_turn(edit other, level)
+
+  // Its bait comes after its action, and so may depend on what that action has scouted.
+  if one.view(:computer).worths == other.view(:computer).worths { return one.board == other.board }
+
+  Shrimp.all.all(shrimp => {
+    one.board.chamber_of(shrimp) == other.board.chamber_of(shrimp)
+      and one.board.size_of(shrimp) == other.board.size_of(shrimp)
+  })
 }
 
 // Plays the player's action, and the computer's answer.

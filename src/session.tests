@@ -1,5 +1,6 @@
 import random
 import ./fixtures { board_with }
+import ./scoring { Worths }
 import ./sponge { Chamber }
 
 // It's the player's turn, and Pip is in A beside a feast.
@@ -49,6 +50,41 @@ test "bait arrives in round 4" {
   for _ in 0..2 { expect not session.respond("pass").contains("feast") }
   expect session.respond("pass").contains("The computer drops a feast in F")
   expect session.game.board.food_in(:f) == :feast
+}
+
+// It's the computer's turn in round 4. Its shrimp are walled into the bottom row, apart from two
+// that are shut into D and E, so only the player can scout the rest.
+fn beyond_the_computers_sight(worths: Worths) -> Game {
+  board = board_with([(:pip, :a, 2), (:qiu, :g, 2), (:vex, :d, 4), (:wub, :e, 4)])
+  var game = Game(board, worths)
+  for _ in 0..6 { game.play(:pass) }
+  game
+}
+
+test "what only the player has scouted makes no difference to the computer's bait" {
+  var rich: Worths = [1; 15]
+  rich[Int(each(Chamber.a, Chamber.g))] = 9
+  var one = beyond_the_computers_sight(rich), other = beyond_the_computers_sight([1; 15])
+  news = computer_turn(edit one, :normal)
+  expect news.contains("drops a feast")
+  expect computer_turn(edit other, :normal) == news
+}
+
+test "the computer plays the same in two sponges, until it scouts a worth that differs" {
+  board = Game.deal(u32(each(0..6))).board
+  var poor: Worths = [3; 15], rich: Worths = [3; 15]
+  for chamber in [Chamber.a, Chamber.f, Chamber.g, Chamber.k] {
+    poor[Int(chamber)] = 1
+    rich[Int(chamber)] = 9
+  }
+
+  var one = Game(board, poor), other = Game(board, rich)
+  expect one.view(:player) != other.view(:player)
+  while not one.is_over() and one.view(:computer) == other.view(:computer) {
+    expect computer_turn(edit one, :easy).lines()[0] == computer_turn(edit other, :easy).lines()[0]
+    one.play(:pass)
+    other.play(:pass)
+  }
 }
 
 fn random_line(edit rng: random.Rng) -> Text {
