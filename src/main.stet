@@ -13,6 +13,8 @@ data Options {
 Options is cli.Cli { level as "--level" }
 
 fn play(seed: u32, level: Level) {
+  claim before opponent.choose(_, used) { used == level }
+
   var (current, opening) = session.start(seed, level)
   Console.print(opening)
 

@@ -30,6 +30,19 @@ test "the seed in the title replays a random game" with scenarios {
   })
 }
 
+test "the game is played at the level that's asked for, and otherwise at normal" with scenarios {
+  (options, level) = each(
+    ("", Level.normal),
+    ("--level easy", Level.easy),
+    ("--level normal", Level.normal),
+    ("--level hard", Level.hard),
+  )
+  with_game(() => {
+    expect run_command("--seed 1 {options}").stdout
+      .starts_with("TOO BIG FOR THE DOOR (seed 1, level {level.name})\n")
+  })
+}
+
 test "a bad option is refused" with scenarios {
   with_game(() => {
     for options in ["--seed -1", "--seed 4294967296", "--level brutal"] {

@@ -15,9 +15,13 @@ pub type Session {
   diner: Shrimp? = none,  // The shrimp whose meal the last reply warned about.
   has_quit: Bool = false,
 }
+  claim every pub method { @level == old @level }
 
 // Starts a game, in which the computer acts first. Also returns the opening text.
 pub fn start(seed: u32, level: Level) -> (Session, Text) {
+  claim result.0.level == level
+  claim before opponent.choose(_, used) { used == level }
+
   var game = Game.deal(seed)
   news = computer_turn(edit game, level)
   text = """
@@ -106,6 +110,8 @@ fn Session.offer_meal(edit self, shrimp: Shrimp) -> Text {
 
 pub fn Session.respond(edit self, line: Str) -> Text {
   require not @is_finished()
+
+  claim before opponent.choose(_, used) { used == old @level }
 
   // One of the player's shrimp only grows if it's the diner, and it's only the diner straight after
   // a reply that was its warning, for the board as it still is.

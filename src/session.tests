@@ -52,6 +52,23 @@ test "bait arrives in round 4" {
   expect session.game.board.food_in(:f) == :feast
 }
 
+test "the computer answers at the game's level" {
+  var game = Game(board_with([(:pip, :i, 1), (:qiu, :c, 2), (:vex, :d, 1), (:wub, :j, 1)]), [3; 15])
+  game.play(:pass)
+  var passed = copy game, choices = List<Action>()
+  passed.play(:pass)
+  for level in Level.all {
+    choice = opponent.choose(passed.view(:computer), level)
+    var session = Session { game, level }
+    expect session.respond("pass").lines()[1]
+      == "Computer: {narration.describe(game.board, choice)}"
+    choices.push_unique(choice)
+  }
+
+  // If this fails, find another board on which the three levels disagree.
+  expect choices.size == 3
+}
+
 // It's the computer's turn in round 4. Its shrimp are walled into the bottom row, apart from two
 // that are shut into D and E, so only the player can scout the rest.
 fn beyond_the_computers_sight(worths: Worths) -> Game {
