@@ -1,7 +1,7 @@
 // Chooses the computer's actions. It's given a View and never the Game, so it can't look at a worth
 // that its team hasn't scouted.
 import ./atlas { Atlas }
-import ./board { Action, Board }
+import ./board { Action, Board, is_legal }
 import ./game { View, team_to_play }
 import ./outlook { Outlook }
 import ./shrimp { Shrimp, Team }
@@ -18,6 +18,8 @@ const beyond_any_rating = 1_000_000
 
 // Passing comes first, so that the computer stays still unless something else is better.
 fn legal_actions(atlas: Atlas, board: Board, team: Team) -> List<Action> {
+  claim every action in result { is_legal(board, team, action) }
+
   var actions: List<Action> = [:pass]
   for shrimp in Shrimp.all {
     if shrimp.team != team { continue }
@@ -55,6 +57,8 @@ fn search(
   floor: Int,
   ceiling: Int,
 ) -> (Action, Int) {
+  claim is_legal(board, team_to_play(turns_left), result.0)
+
   team = team_to_play(turns_left)
   is_last_step = depth == 1 or turns_left == 1
   var actions = legal_actions(outlook.atlas, board, team)
@@ -87,6 +91,8 @@ fn search(
 // Chooses an action for the team whose turn it is.
 pub fn choose(view: View, level: Level) -> Action {
   require view.turns_left > 0
+
+  claim is_legal(view.board, team_to_play(view.turns_left), result)
 
   outlook = Outlook(view, team_to_play(view.turns_left))
   search(outlook, view.board, view.turns_left, level.depth, -beyond_any_rating, beyond_any_rating).0

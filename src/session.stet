@@ -59,6 +59,11 @@ fn computer_turn(edit game: Game, level: Level) -> Text {
   var news = "Computer: {narration.describe(game.board, action)}\n"
   game.play(action) catch _ { panic("the computer chose an illegal action") }
 
+  // These steps keep the claim's proof quick.
+  prove game.board == played
+  prove game.is_time_for_bait() == (game.round() is 4 | 8 | 12)
+  spec seen_next = game.view(:computer)
+
   if game.is_time_for_bait() and bait.choose_target(game.view(:computer)) is some(target) {
     chamber = game.board.chamber_of(target)
 
@@ -67,6 +72,8 @@ fn computer_turn(edit game: Game, level: Level) -> Text {
     news += "The computer drops a feast in {chamber.letter()}, right under {target.label}'s nose.\n"
   }
 
+  // Bait reveals nothing new.
+  prove View { ..game.view(:computer), board: played } == seen_next
   news
 }
 
