@@ -33,3 +33,11 @@ test "nor does one that would be glad to stay where it is" {
   view.worths[7] = 7
   expect choose_target(view) is none
 }
+
+test "an unscouted chamber counts as 3 points" {
+  var view = View { board: board_with([(:pip, :h, 2)]), turns_left: 25, worths: [none; 15] }
+  view.worths[7] = 3
+  expect choose_target(view) == :pip
+  view.worths[7] = 4
+  expect choose_target(view) is none
+}

@@ -29,6 +29,8 @@ pub data View { board: Board, turns_left: Size, worths: [Worth?; chamber_count] 
 
 // Takes each chamber that hasn't been scouted to be a middling one.
 pub fn View.guessed_worths(self) -> Worths {
+  claim every at in 0..chamber_count { result[at] == (@worths[at] else 3) }
+
   var guesses: Worths = [3; chamber_count]
   for at, worth in @worths {
     if worth is some(known) { guesses[at] = known }
@@ -160,6 +162,13 @@ pub fn Game.play(edit self, action: Action) {
 // Bait has to land beside one of the player's shrimp, and none of the computer's, so that the
 // computer can't just feed itself. It never replaces other food.
 pub fn may_bait(board: Board, chamber: Chamber) -> Bool {
+  claim result
+    == (board.food_in(chamber) is none
+      and any one: Shrimp { one.team == :player and board.chamber_of(one) == chamber }
+      and every one: Shrimp {
+        if one.team == :computer { board.chamber_of(one) != chamber }
+      })
+
   present = Shrimp.all.filter(one => board.chamber_of(one) == chamber)
   board.food_in(chamber) is none
     and not present.is_empty()
@@ -176,6 +185,7 @@ pub spec fn with_feast(board: Board, chamber: Chamber) -> Board {
 
 pub fn Game.drop_bait(edit self, chamber: Chamber) {
   require @is_time_for_bait() and may_bait(@board, chamber)
+  proved require @is_time_for_bait() and may_bait(@board, chamber)
 
   claim self == Game { ..old self, board: with_feast(old @board, chamber) }
 

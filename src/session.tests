@@ -52,6 +52,20 @@ test "bait arrives in round 4" {
   expect session.game.board.food_in(:f) == :feast
 }
 
+test "bait drops in rounds 4, 8 and 12, and in no others, though there's always a target" {
+  // The computer's shrimp are walled in, and these five would each lose something by a feast.
+  board = board_with([(:pip, :a, 1), (:qiu, :b, 1), (:roo, :c, 1), (:sal, :d, 1), (:tam, :e, 1)])
+  var game = Game(board, [3; 15]), baited_rounds = List<Int>()
+  for round in 1..=16 {
+    if computer_turn(edit game, :easy).contains("drops a feast") { baited_rounds.push(round) }
+    expect Chamber.all.count(chamber => game.board.food_in(chamber) == :feast) == baited_rounds.size
+    expect bait.choose_target(game.view(:computer)) is not none
+    game.play(:pass)
+  }
+
+  expect baited_rounds == [4, 8, 12]
+}
+
 test "the computer answers at the game's level" {
   var game = Game(board_with([(:pip, :i, 1), (:qiu, :c, 2), (:vex, :d, 1), (:wub, :j, 1)]), [3; 15])
   game.play(:pass)
