@@ -1,7 +1,7 @@
 // The conversation with the player: a line comes in, and some lines go out.
 import ./advice
 import ./bait
-import ./board { Action }
+import ./board { Action, Board, everybody_fitted, is_legal, nobody_shrank }
 import ./game { Game, View, with_feast }
 import ./manual
 import ./narration
@@ -15,7 +15,10 @@ pub type Session {
   diner: Shrimp? = none,  // The shrimp whose meal the last reply warned about.
   has_quit: Bool = false,
 }
+  claim @game.is_over() or @game.to_play() == :player
+  claim if @diner is some(one) { is_legal(@game.board, :player, :eat(one)) }
   claim every pub method { @level == old @level }
+  claim every pub method { nobody_shrank(old @game.board, @game.board) }
 
 // Starts a game, in which the computer acts first. Also returns the opening text.
 pub fn start(seed: u32, level: Level) -> (Session, Text) {
@@ -54,6 +57,7 @@ fn computer_turn(edit game: Game, level: Level) -> Text {
   }
 
   claim game.turns_left == old game.turns_left - 1
+  claim is_fair_answer(old game.board, game.board) and nobody_shrank(old game.board, game.board)
 
   action = opponent.choose(game.view(:computer), level)
   var news = "Computer: {narration.describe(game.board, action)}\n"
@@ -95,9 +99,40 @@ pub fn the_computer_cannot_peek(edit one: Game, edit other: Game, level: Level) 
   })
 }
 
+// The player's action was played, and then the computer's answer, if there was a turn left for it.
+spec fn played_a_round(was: Game, action: Action, now: Game) -> Bool {
+  opaque
+
+  played = was.board.after(:player, action)
+  now.turns_left == max(was.turns_left - 2, 0)
+    and (now.board == played or (not now.is_over() and is_fair_answer(played, now.board)))
+}
+
+// The computer fed none of the player's shrimp, and moved one only by a larger shrimp of its own.
+spec fn is_fair_answer(was: Board, now: Board) -> Bool {
+  everybody_fitted(was, now) and every one: Shrimp {
+    from = was.chamber_of(one)
+    if one.team == :player {
+      now.size_of(one) == was.size_of(one)
+        and (now.chamber_of(one) == from or any rival: Shrimp {
+          rival.team == :computer
+            and now.chamber_of(rival) == from
+            and now.size_of(rival) > now.size_of(one)
+        })
+    }
+  }
+}
+
 // Plays the player's action, and the computer's answer.
 fn Session.play(edit self, action: Action) -> Text {
   require @game.to_play() == :player
+  proved require @diner is none
+
+  claim if is_legal(old @game.board, :player, action) {
+    played_a_round(old @game, action, @game)
+  } else {
+    @game == old @game
+  }
 
   var news = "You: {narration.describe(@game.board, action)}\n"
   @game.play(action) catch refusal { return narration.explain(@game.board, refusal) }
@@ -115,10 +150,42 @@ fn Session.offer_meal(edit self, shrimp: Shrimp) -> Text {
   advice.meal_warning(board, shrimp)
 }
 
+// The action that a line commits the player to. Asking for a meal is only a question.
+spec fn commitment(line: Str, diner: Shrimp?) -> Action? {
+  match orders.parse(line) catch _ { return none } {
+    :act(:eat(_)) => none
+    :act(action) => action
+    :yes if diner is some(one) => :eat(one)
+    else => none
+  }
+}
+
 pub fn Session.respond(edit self, line: Str) -> Text {
   require not @is_finished()
 
   claim before opponent.choose(_, used) { used == old @level }
+
+  // A legal order is carried out, and any other line costs nothing.
+  claim if commitment(line, old @diner) is some(action)
+      and is_legal(old @game.board, :player, action) {
+    played_a_round(old @game, action, @game)
+  } else {
+    @game == old @game
+  }
+
+  // A yes to a warning always grows the shrimp, and to the size that the warning gave.
+  claim if old @diner is some(one) and orders.parse(line) returns :yes {
+    @game.board.size_of(one) == (old @game.board).size_after_meal(one)
+      and @game.board.size_of(one) > (old @game.board).size_of(one)
+  }
+
+  // Asking for a meal that's allowed always brings its warning, and nothing else does.
+  claim every one: Shrimp {
+    (@diner == one)
+      == (orders.parse(line) returns :act(:eat(asked))
+        and asked == one
+        and is_legal(old @game.board, :player, :eat(one)))
+  }
 
   // One of the player's shrimp only grows if it's the diner, and it's only the diner straight after
   // a reply that was its warning, for the board as it still is.

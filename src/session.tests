@@ -28,6 +28,39 @@ test "any other answer calls the meal off" {
   expect session.game.board.size_of(:pip) == 1
 }
 
+test "turning a meal down costs nothing" {
+  var session = tempted()
+  _ = session.respond("pip eat")
+  expect session.respond(each("no", "n")) == "Pip leaves it. Your order?"
+  expect session == tempted()
+}
+
+test "another order in place of an answer is carried out" {
+  var asked = tempted(), direct = tempted()
+  _ = asked.respond("pip eat")
+  expect asked.respond("pip b") == direct.respond("pip b")
+  expect asked == direct
+  expect asked.game.board.chamber_of(:pip) == :b
+}
+
+test "a yes accepts the latest of two warnings" {
+  var board = board_with([(:pip, :a, 1), (:qiu, :a, 2)])
+  board.put_food(:a, :feast)
+  var game = Game(board, [1; 15])
+  game.play(:pass)
+  var session = Session { game, level: :easy }
+  _ = session.respond("pip eat")
+  expect session.respond("qiu eat").starts_with("Qiu would grow from size 2 to 4,")
+  _ = session.respond("yes")
+  expect (session.game.board.size_of(:pip), session.game.board.size_of(:qiu)) == (1, 4)
+}
+
+test "asking about a shrimp describes that shrimp" {
+  one = each(Shrimp.all)
+  var session = tempted()
+  expect session.respond("reach {one.name}").starts_with("{one.label} is size ")
+}
+
 test "a question, a typo or a refused order changes nothing" {
   (line, reply) = each(
     ("help", "Each of these takes your turn."),
