@@ -5,6 +5,11 @@ import ./shrimp { Shrimp }
 import ./sponge { Chamber, Sponge, sizes }
 
 fn letters(chambers: [Chamber]) -> Text {
+  // A chamber's letter is written if it's in the list, and not otherwise.
+  claim every chamber: Chamber {
+    result.bytes.has(u8('A' + Int(chamber))) == chambers.has(chamber)
+  }
+
   if chambers.is_empty() { "none" } else { chambers.map(chamber => chamber.letter()).join(" ") }
 }
 
@@ -27,6 +32,13 @@ pub proof fn the_cost_is_exact(board: Board, shrimp: Shrimp, to: Chamber) {
 }
 
 pub fn meal_warning(board: Board, shrimp: Shrimp) -> Text {
+  // It gives this shrimp's size after the meal, and the whole of this meal's cost.
+  claim {
+    growth = "from size {board.size_of(shrimp)} to {board.size_after_meal(shrimp)}"
+    cost = "\n  Put out of reach: {letters(cost_of_meal(board, shrimp))}\n"
+    result.starts_with("{shrimp.label} would grow {growth}, and can never shrink.{cost}")
+  }
+
   from = board.chamber_of(shrimp)
   grown = board.size_after_meal(shrimp)
   kept = reach.region(board.sponge, grown, from).chambers()

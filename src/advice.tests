@@ -18,20 +18,24 @@ expect warning(:a, 1, :feast) == [
 expect warning(:a, 1, :crumb)[1] == "Put out of reach: none"
 expect warning(:h, 3, :crumb)[2] == "Pip would be shut in H for the rest of the game."
 
-// Finds where Pip can go by trying every swim, over and over.
-fn explored(start: Board) -> List<Chamber> {
-  var found: List<Chamber> = [start.chamber_of(:pip)], waiting: List<Board> = [start]
+// Finds where a shrimp can go by trying every swim, over and over.
+fn explored(start: Board, shrimp: Shrimp) -> List<Chamber> {
+  var found: List<Chamber> = [start.chamber_of(shrimp)], waiting: List<Board> = [start]
   while waiting.pop() is some(board) {
     for to in Chamber.all {
       if found.has(to) { continue }
       var next = board
-      next.play(:player, :swim(:pip, to)) catch _ { continue }
+      next.play(shrimp.team, :swim(shrimp, to)) catch _ { continue }
       found.push(to)
       waiting.push(next)
     }
   }
 
   found
+}
+
+fn spelled(chambers: [Chamber]) -> Text {
+  chambers.map(chamber => "{"ABCDEFGHIJKLMNO".char_list()[Int(chamber)]}").sorted().join(" ")
 }
 
 type HungrySize = Int where 1 <= it <= 4
@@ -47,11 +51,44 @@ test "the printed letters are where the shrimp could swim before its meal, and c
   text = meal_warning(board, :pip)
   printed = text.lines()[1].words().list()
 
-  before = explored(board)
-  after = explored(board.after(:player, :eat(:pip)))
+  before = explored(board, :pip)
+  after = explored(board.after(:player, :eat(:pip)), :pip)
   for to in Chamber.all {
     expect printed.has(to.letter()) == (before.has(to) and not after.has(to))
   }
+}
+
+test "the whole warning is true of the shrimp that asked, wherever the others are" (
+  walls: Walls,
+  places: [Chamber; 10],
+  shrimp: Shrimp,
+  size: HungrySize,
+  food: Food,
+) {
+  // The others are of size 1, so that none of them guards a chamber.
+  var bodies = [Body { chamber: :a }; 10]
+  for at, chamber in places { bodies[at].chamber = chamber }
+  bodies[Int(shrimp)].size = size
+  from = places[Int(shrimp)]
+  var board = Board(walls.sponge(), bodies)
+  board.put_food(from, food)
+
+  fed = board.after(shrimp.team, :eat(shrimp))
+  kept = explored(fed, shrimp)
+  lost = explored(board, shrimp).filter(to => not kept.has(to))
+  outcome = if kept.size == 1 {
+    "{shrimp.label} would be shut in {spelled([from])} for the rest of the game."
+  } else {
+    "Still in reach: {spelled(kept)}"
+  }
+
+  expected = """
+    {shrimp.label} would grow from size {size} to {fed.size_of(shrimp)}, and can never shrink.
+      Put out of reach: {if lost.is_empty() { "none" } else { spelled(lost) }}
+      {outcome}
+    Eat? (yes or no)
+    """
+  expect meal_warning(board, shrimp) == expected
 }
 
 test "a shrimp's swims leave out a guarded chamber, and its reach doesn't" {

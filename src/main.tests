@@ -22,6 +22,22 @@ test "quitting, or the end of the input, stops the game without a result" with s
   })
 }
 
+test "the README's meal is warned about before it's eaten" with scenarios {
+  with_game(() => {
+    asked = run_command("--seed 7", input: "pip k\npip eat\n").stdout
+    warning = """
+      Pip would grow from size 1 to 2, and can never shrink.
+        Put out of reach: A B C D E F G H I J L M N O
+        Pip would be shut in K for the rest of the game.
+      Eat? (yes or no)
+      """
+    expect asked.ends_with("Round 2 of 16. Your order?\n{warning}\n")
+
+    eaten = run_command("--seed 7", input: "pip k\npip eat\nyes\n").stdout
+    expect eaten.starts_with("{asked}You: Pip eats in K, and grows to size 2.\n")
+  })
+}
+
 test "the seed in the title replays a random game" with scenarios {
   with_game(() => {
     first = run_command("--level easy", input: "pass\n")
