@@ -36,3 +36,13 @@ test "a shrimp that's shoved scouts where it lands, at once" {
   expect game.known_to(:player) == [:a, :b, :c, :d, :g, :h]
   expect game.known_to(:computer) == [:b, :h]
 }
+
+test "a seed always deals the same game, and other seeds deal other games" {
+  var games = List<Game>()
+  for seed in 0..20 {
+    expect Game.deal(u32(seed)) == Game.deal(u32(seed))
+    games.push_unique(Game.deal(u32(seed)))
+  }
+
+  expect games.size == 20
+}
