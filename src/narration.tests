@@ -51,3 +51,21 @@ test "actions and refusals name the shrimp, sizes and chambers that matter" {
   expect explain(board, :does_not_fit(:vex, :f))
     == "There's no opening from G to F that VEX (size 2) fits."
 }
+
+test "every other refusal says what's wrong" {
+  board = board_with([(:pip, :g, 3), (:qiu, :a, 5), (:vex, :h, 4)])
+  (refusal, reason) = each(
+    (Refusal.already_there(:pip), "Pip is already there."),
+    (Refusal.guarded(:pip, :h), "Pip (size 3) can't stop in H, where a larger rival is."),
+    (Refusal.fully_grown(:qiu), "Qiu is fully grown."),
+    (Refusal.teammate(:qiu), "Qiu is on your own team."),
+    (Refusal.not_larger(:pip, :vex), "Pip (size 3) is too small to shove VEX (size 4)."),
+  )
+  expect explain(board, refusal) == reason
+}
+
+test "the picture gives the worths that the player has scouted, and not the computer's" {
+  shown = situation(Game(board_with([(:pip, :a, 2), (:vex, :e, 2)]), [4; 15]))
+  expect shown.lines()[1]
+    == "| A 4pt        | B ?          | C ?          | D ?          | E ?          |"
+}
