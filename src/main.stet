@@ -1,6 +1,7 @@
 // Too Big for the Door. This is the only module that reads or prints.
 import cli
 import io
+import ./game { Game }
 import ./opponent { Level }
 import ./session
 
@@ -11,6 +12,10 @@ data Options {
 }
 
 Options is cli.Cli { level as "--level" }
+
+// The claims on the computer's turn cover all of its play, since nothing else chooses or baits.
+claim never uses opponent.choose except [session.computer_turn]
+claim never uses Game.drop_bait except [session.computer_turn]
 
 fn play(seed: u32, level: Level) {
   claim before opponent.choose(_, used) { used == level }

@@ -179,7 +179,7 @@ pub fn Session.respond(edit self, line: Str) -> Text {
       and @game.board.size_of(one) > (old @game.board).size_of(one)
   }
 
-  // Asking for a meal that's allowed always brings its warning, and nothing else does.
+  // A shrimp becomes the diner just when a meal that it may eat is asked for.
   claim every one: Shrimp {
     (@diner == one)
       == (orders.parse(line) returns :act(:eat(asked))
