@@ -37,26 +37,52 @@ A name's first letter will do, as in `p g`. With `--seed 7`, try `pip k` and the
 
 ## What's proved
 
+The proofs start from an order that has been read, and are about turns that finish without a crash.
+
+**Doors and sizes**
 - No shrimp of either team swims or is shoved through an opening smaller than itself.
 - No shrimp ever shrinks, and one only grows when its own team tells it to eat.
 - A shrimp can only be moved against its team's will by a larger rival in its chamber.
+
+**Orders**
+- Both teams play by the same rules. Every swim, meal or shove that they allow is accepted, and
+  changes just the shrimp and the food that it should.
+- Any other line leaves the game as it was, and doesn't use up the turn. That covers a refused order,
+  a question, and a line that can't be read.
+
+**Meals**
 - One of your shrimp only grows straight after a reply that warned you about that meal.
-- The list that's worked out for that warning has exactly the chambers that the shrimp has a route
-  to before the meal, and none to after it. Writing the list out as letters is only tested.
-- No chamber gives points to both teams, and a team only holds one with a pair in it. Which of two
-  pairs is heavier, and the totals that are printed, are only tested.
-- An action that the rules refuse changes nothing, and doesn't use up the turn.
+- The letters after "Put out of reach" are exactly the chambers that the shrimp has a route to before
+  the meal, and none to after it. The warning's next line, on what's still in reach, is only tested.
+- A `yes` to the warning always grows the shrimp, and to the size that the warning gave.
+
+**Scoring**
+- A team holds a chamber just when it has a pair there that outweighs every rival pair there.
+- A team's total is the worth of the chambers that it holds, and no chamber is in both totals.
+- The final position is shown with those totals, and names the team with the higher one as the winner.
+  The line that lists who holds what is only tested.
+
+**Scouting and the computer**
+- Until the end, a team knows the worths of H and of the chambers that its shrimp have had in sight,
+  and no others. The map and the list of who holds what depend only on what you know.
+- Worths that the computer hasn't scouted make no difference to its action or its bait.
+- Its action is legal, and its search is given the game's level on every turn. How well it chooses,
+  and how far each level looks ahead, are only tested.
+- One feast drops in each of rounds 4, 8 and 12 if there's a chamber that NOTES.md allows it in, and
+  none at any other time. Which of several such chambers gets it is only tested.
 
 ## What's only tested
 
-- Legal actions are allowed and do what the rules say, as compared with a plain model on generated
-  sponges.
-- A mistyped order costs nothing.
-- The computer is only shown the worths that its team has scouted.
-- Both teams get the same openings, food and points to find.
-- The picture, the bait and the computer's choices.
-- The program doesn't crash or hang. That the computer's action is legal, and that its bait lands
-  where it may, are checked on every turn.
+- Reading the options and the words of an order, and printing each reply.
+- That the computer acts first, and that there are 16 rounds, numbered from 1.
+- The deal: both teams get the same openings, food and points to find, and a seed repeats its game.
+- The picture, the answers to `pip` and `reach`, and the words for actions and refusals.
+- The computer considers every legal action, and chooses as well as a plain search of 1, 2 or 4
+  actions would. How it rates a position is tested on a few examples.
+- The program doesn't crash or hang. Nothing proves that.
+
+The rules for swimming, eating, shoving and holding are also compared with a plain model, on generated
+sponges. That an opening only joins two neighbors is checked each time that one is made.
 
 ## The code
 
