@@ -63,9 +63,8 @@ fn computer_turn(edit game: Game, level: Level) -> Text {
   var news = "Computer: {narration.describe(game.board, action)}\n"
   game.play(action) catch _ { panic("the computer chose an illegal action") }
 
-  // These steps keep the claim's proof quick.
+  // This step and the last keep the claim's proof quick.
   prove game.board == played
-  prove game.is_time_for_bait() == (game.round() is 4 | 8 | 12)
   spec seen_next = game.view(:computer)
 
   if game.is_time_for_bait() and bait.choose_target(game.view(:computer)) is some(target) {
