@@ -45,7 +45,7 @@ The proofs start from an order that has been read, and are about turns that fini
 - A shrimp can only be moved against its team's will by a larger rival in its chamber.
 
 **Orders**
-- Both teams play by the same rules. Every swim, meal or shove that they allow is accepted, and
+- Both teams play by the same rules. Every legal swim, shove or confirmed meal is accepted, and
   changes just the shrimp and the food that it should.
 - Any other line leaves the game as it was, and doesn't use up the turn. That covers a refused order,
   a question, and a line that can't be read.
