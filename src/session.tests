@@ -61,6 +61,15 @@ test "asking about a shrimp describes that shrimp" {
   expect session.respond("reach {one.name}").starts_with("{one.label} is size ")
 }
 
+test "looking up a rival by its first letter doesn't accept a meal" {
+  rival = Shrimp.all[8]
+  var session = tempted()
+  _ = session.respond("pip eat")
+  reply = session.respond(rival.label.first_bytes(1))
+  expect session.game.board.size_of(:pip) == 1
+  expect reply.starts_with("{rival.label} is size 1, in N.")
+}
+
 test "a question, a typo or a refused order changes nothing" {
   (line, reply) = each(
     ("help", "Each of these takes your turn."),
