@@ -16,6 +16,23 @@ test "each shrimp answers to its initial" {
   expect parse("{one.name.first_bytes(1)} eat") == :act(:eat(one))
 }
 
+test "however far a name is shortened, it means that shrimp, alone or in any order" {
+  one = each(Shrimp.all)
+  word = one.label.first_bytes(each(1..=one.label.size))
+  expect parse(word) == :inspect(one)
+  expect parse("reach {word}") == :inspect(one)
+  for line in ["{word} eat", "eat {word}"] { expect parse(line) == :act(:eat(one)) }
+  for to in Chamber.all {
+    place = to.letter()
+    for line in ["{word} {place}", "{word} swim {place}", "move {word} to {place}"] {
+      expect parse(line) == :act(:swim(one, to))
+    }
+
+    expect parse("{word} shove vex {place}") == :act(:shove(one, :vex, to))
+    expect parse("shove pip {word} {place}") == :act(:shove(:pip, one, to))
+  }
+}
+
 expect parse("bob g") fails :unknown_shrimp
 expect parse("pip z") fails :unknown_chamber
 
