@@ -30,7 +30,6 @@
   of your shrimp, none of the computer's and no food, where eating would cut off a chamber that's at
   least as rich. If there's none, no bait drops. The computer counts an unscouted chamber as 3 points.
 - Any line but `yes` or `y` calls off a meal, and if that line is another order, it's carried out.
-- `y` alone always means yes, so to ask about YAR, type `ya` or more.
 - An empty line shows the map again.
 - `quit`, or the end of the input, stops the game with no result and exit code 0. Nothing is saved.
 - The same seed, level and orders always give the same game.

@@ -62,10 +62,10 @@ test "a shrimp can charge a rival wherever it could swim" {
     (:vex, :b, 1),
     (:wub, :h, 1),
     (:xan, :h, 3),
-    (:yar, :i, 1),
+    (:uma, :i, 1),
   ])
   expect board.play(:player, :shove(:pip, :vex, :a)) fails :no_route(:pip, :b)
-  expect board.play(:player, :shove(:pip, :yar, :j)) fails :too_far(:pip, :i)
+  expect board.play(:player, :shove(:pip, :uma, :j)) fails :too_far(:pip, :i)
   expect board.play(:player, :shove(:qiu, :wub, :i)) fails :guarded(:qiu, :h)
 
   board.play(:player, :shove(:pip, :wub, :i))

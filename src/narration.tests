@@ -25,7 +25,7 @@ test "a contested chamber is listed for the heavier pair alone, and a tied one f
     (:roo, :b, 1),
     (:sal, :b, 1),
     (:xan, :b, 1),
-    (:yar, :b, 1),
+    (:uma, :b, 1),
   ])
   expect last_lines(Game(board, [4; 15])).lines()[0]
     == "You hold A (4pt). The computer holds nothing."

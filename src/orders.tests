@@ -6,7 +6,7 @@ test "an order can be short or long, in either case" {
 expect parse("roo eat") == :act(:eat(:roo))
 expect parse("eat r") == :act(:eat(:roo))
 expect parse("roo e") == :act(:swim(:roo, :e))
-expect parse("t shove y to c") == :act(:shove(:tam, :yar, :c))
+expect parse("t shove u to c") == :act(:shove(:tam, :uma, :c))
 expect parse("reach vex") == :inspect(:vex)
 expect parse("q") == :inspect(:qiu)
 expect parse("") == :map

@@ -17,7 +17,7 @@ test "the picture shows each opening, meal, shrimp and known worth" {
     |              |              |              |              |              |
     +--------------+--------------+--------------+--------------+--------------+
     | K ?          | L ?          | M ?          | N ?          | O ?          |
-    |              |              | Roo:1 XAN:1  | Sal:1 YAR:1  | Tam:1 ZED:1  |
+    |              |              | Roo:1 XAN:1  | Sal:1 UMA:1  | Tam:1 ZED:1  |
     |              |              |              |              |              |
     +--------------+--------------+--------------+--------------+--------------+
     """

@@ -62,12 +62,12 @@ test "asking about a shrimp describes that shrimp" {
 }
 
 test "looking up a rival by its first letter doesn't accept a meal" {
-  rival = Shrimp.all[8]
+  rival = each(Shrimp.all.filter(one => one.team == :computer))
   var session = tempted()
   _ = session.respond("pip eat")
   reply = session.respond(rival.label.first_bytes(1))
   expect session.game.board.size_of(:pip) == 1
-  expect reply.starts_with("{rival.label} is size 1, in N.")
+  expect reply.starts_with("{rival.label} is size 1, in ")
 }
 
 test "a question, a typo or a refused order changes nothing" {

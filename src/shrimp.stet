@@ -8,7 +8,8 @@ pub table Team.rival(self) -> Team {
   :computer => :player
 }
 
-// No two names begin alike, or with a chamber's letter, so an order can use initials.
+// An order can use initials, so no two names begin alike, and none begins with a chamber's letter
+// or with the y of yes.
 pub table Shrimp | team: Team | label: Str {
   pip            | :player    | "Pip"
   qiu            | :player    | "Qiu"
@@ -18,7 +19,7 @@ pub table Shrimp | team: Team | label: Str {
   vex            | :computer  | "VEX"
   wub            | :computer  | "WUB"
   xan            | :computer  | "XAN"
-  yar            | :computer  | "YAR"
+  uma            | :computer  | "UMA"
   zed            | :computer  | "ZED"
 }
 
