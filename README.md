@@ -48,7 +48,7 @@ The proofs start from an order that has been read, and are about turns that fini
 - Both teams play by the same rules. Every legal swim, shove or confirmed meal is accepted, and
   changes just the shrimp and the food that it should.
 - Any other line leaves the game as it was, and doesn't use up the turn. That covers a refused order,
-  a question, and a line that can't be read.
+  a question, and a line that can't be read. No order but `quit` stops a game early.
 
 **Meals**
 - One of your shrimp only grows straight after a reply that warned you about that meal.

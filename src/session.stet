@@ -172,6 +172,9 @@ pub fn Session.respond(edit self, line: Str) -> Text {
     @game == old @game
   }
 
+  // Only quitting stops a game early.
+  claim @is_finished() == (@game.is_over() or orders.parse(line) returns :quit)
+
   // A yes to a warning always grows the shrimp, and to the size that the warning gave.
   claim if old @diner is some(one) and orders.parse(line) returns :yes {
     @game.board.size_of(one) == (old @game.board).size_after_meal(one)
