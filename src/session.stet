@@ -133,6 +133,8 @@ fn Session.play(edit self, action: Action) -> Text {
     @game == old @game
   }
 
+  claim if @game != old @game { result.ends_with(narration.situation(@game)) }
+
   var news = "You: {narration.describe(@game.board, action)}\n"
   @game.play(action) catch refusal { return narration.explain(@game.board, refusal) }
   if not @game.is_over() { news += computer_turn(edit @game, @level) }
@@ -171,6 +173,9 @@ pub fn Session.respond(edit self, line: Str) -> Text {
   } else {
     @game == old @game
   }
+
+  // Each round's reply ends with the position as it now is, so the last one gives the result.
+  claim if @game != old @game { result.ends_with(narration.situation(@game)) }
 
   // Only quitting stops a game early.
   claim @is_finished() == (@game.is_over() or orders.parse(line) returns :quit)
