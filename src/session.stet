@@ -23,6 +23,7 @@ pub type Session {
 // Starts a game, in which the computer acts first. Also returns the opening text.
 pub fn start(seed: u32, level: Level) -> (Session, Text) {
   claim result.0.level == level
+  claim computer_turn called
   claim before opponent.choose(_, used) { used == level }
 
   var game = Game.deal(seed)
@@ -173,6 +174,9 @@ pub fn Session.respond(edit self, line: Str) -> Text {
   } else {
     @game == old @game
   }
+
+  // The computer's answer is always its own turn, with all that's proved of that.
+  claim if @game != old @game and old @game.turns_left > 1 { computer_turn called }
 
   // Each round's reply ends with the position as it now is, so the last one gives the result.
   claim if @game != old @game { result.ends_with(narration.situation(@game)) }
