@@ -64,7 +64,8 @@ The proofs start from an order that has been read, and are about turns that fini
 
 **Scouting and the computer**
 - Until the end, a team knows the worths of H and of the chambers that its shrimp have had in sight,
-  and no others. The map and the list of who holds what depend only on what you know.
+  and no others. The map and the list of who holds what depend only on what you know, and no other
+  reply reads the worths, apart from the computer's report of its turn. Its words are only tested.
 - Worths that the computer hasn't scouted make no difference to its action or its bait.
 - Its action is legal, and its search is given the game's level on every turn. How well it chooses,
   and how far each level looks ahead, are only tested.

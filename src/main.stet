@@ -2,6 +2,7 @@
 import cli
 import io
 import ./game { Game }
+import ./narration
 import ./opponent { Level }
 import ./session
 
@@ -16,6 +17,10 @@ Options is cli.Cli { level as "--level" }
 // The claims on the computer's turn cover all of its play, since nothing else chooses or baits.
 claim never uses opponent.choose except [session.computer_turn]
 claim never uses Game.drop_bait except [session.computer_turn]
+
+// Only these two methods give out a game's worths, so no other reply can give away a hidden one.
+claim never uses Game.view except [narration.situation, session.computer_turn]
+claim never uses Game.score except [narration.situation]
 
 fn play(seed: u32, level: Level) {
   claim before opponent.choose(_, used) { used == level }
