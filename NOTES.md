@@ -4,7 +4,9 @@
 - **What is there to scout?** The spec doesn't say. Every opening has to be known, or a meal's cost
   couldn't be shown exactly, so what's hidden is how many points each chamber is worth.
 - **Does "out of reach" count rivals, or the turns that are left?** Here it doesn't. It means that
-  no route of wide enough openings remains, which is the loss that can never be undone.
+  no route of wide enough openings remains, which is the loss that can never be undone. So a chamber
+  can be "still in reach" though a larger rival is shut in it for good, and the shrimp can't stop
+  there. The other choice is to mark such chambers in the warning.
 - **Who scores a chamber where both teams have a pair?** Here the heavier pair does, and nobody
   does if they weigh the same.
 - **Is "the computer" the opponent or the referee?** Here it's both. It plays the other team, drops
