@@ -1,16 +1,7 @@
 # Notes
 
 ## Open questions
-- **What is there to scout?** The spec doesn't say. Every opening has to be known, or a meal's cost
-  couldn't be shown exactly, so what's hidden is how many points each chamber is worth.
-- **Does "out of reach" count rivals, or the turns that are left?** Here it doesn't. It means that
-  no route of wide enough openings remains, which is the loss that can never be undone. So a chamber
-  can be "still in reach" though a larger rival is shut in it for good, and the shrimp can't stop
-  there. The other choice is to mark such chambers in the warning.
-- **Who scores a chamber where both teams have a pair?** Here the heavier pair does, and nobody
-  does if they weigh the same.
-- **Is "the computer" the opponent or the referee?** Here it's both. It plays the other team, drops
-  bait for yours, and shows you its map of what each size can reach.
+None.
 
 ## Rules that must always hold
 1. No shrimp swims or is shoved through an opening smaller than itself.
@@ -20,8 +11,16 @@
 5. Only a larger shrimp can shove mine.
 6. The computer's shrimp follow the same rules as mine, and it can't see what it hasn't scouted.
 7. An order that's mistyped or refused costs me nothing.
+8. If the others stay still, every swim of a route that I'm shown is legal, and there's no shorter route.
+9. If the computer shoves my shrimp straight after I pass, `threats` had given that shrimp 1 turn.
+10. `route`, `plan` and `threats` never use a turn, or give away a worth that I haven't scouted.
 
 ## Other rules
+- Every opening is known from the start. What's hidden, and has to be scouted, is each chamber's worth.
+- "Out of reach" means that no route of wide enough openings remains. It doesn't count rivals or turns.
+- If both teams have a pair in a chamber, the heavier pair scores it, and nobody does if they tie.
+- The computer is both opponent and referee. It plays the other team, drops bait for yours, and shows
+  you its map of what each size can reach.
 - A sponge's openings and crumbs look the same from both homes, F and J. Size 1 can reach every
   chamber, and size 2 can get from home to H, but not to every chamber.
 - H is always worth 7, which both teams know, and a home is worth 1. The other six chambers on each
@@ -35,3 +34,23 @@
 - An empty line shows the map again.
 - `quit`, or the end of the input, stops the game with no result and exit code 0. Nothing is saved.
 - The same seed, level and orders always give the same game.
+- `route`, `plan` and `threats` count from the board as it stands, with every other shrimp staying
+  still and no new bait. "In time" means within that team's turns left: in round 12, you have 5 and
+  the computer has 4.
+- A route is the fewest swims, with no eating or shoving. Of equally short routes, it's the
+  alphabetically first list of stops. One that isn't in time is still shown, with "That's too late."
+- With no route, the shrimp is "too big" if the chamber is out of its reach, and otherwise blocked by
+  larger rivals.
+- In `plan`, a team's number is its quickest pair's two routes added together, and has to be in time.
+  The pair must outweigh any rival pair that's there now. Of equally quick pairs, the heavier is named,
+  and then the alphabetically first. A pair's two names go alphabetically.
+- `plan` lists known worths first, highest first, and then the `?` chambers. Ties go by letter. It
+  leaves out a chamber that neither team could hold in time, and says `none` if that's all of them.
+- In `threats`, a rival acts alone. It may swim and eat, but doesn't shove any other shrimp out of its
+  way. The count includes the shove's turn, and has to be in time. Ties go to the alphabetically first
+  rival. A shrimp that fits no opening can't be shoved.
+- A threat says "by eating" just when the rival isn't larger yet, so not when a larger rival has to eat
+  to get past another of your shrimp. Shrimp that share a chamber and a size share a line, names and
+  lines go alphabetically, and unthreatened shrimp are left out.
+- A meal's warning also lists the chambers still in reach that the grown shrimp has no route to in
+  time, once the meal has used a turn. That line is left out if there are none.
