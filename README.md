@@ -26,6 +26,7 @@ fits an opening marked (1) or (2), and will never leave B, C and D. You haven't 
 | `pip shove vex c` | swim up to a smaller rival, and shove it into C |
 | `pass` | do nothing this round |
 | `pip`, `reach` | see what one shrimp, or each size, can reach. These don't take a turn |
+| `route pip d` | see the fewest swims that take a shrimp of either team to D, and whether that's too late |
 | `map`, `rules`, `help`, `quit` | see the sponge again, read the rules or the orders, or leave |
 
 A name's first letter will do, as in `p g`. With `--seed 7`, try `pip k` and then `pip eat`:

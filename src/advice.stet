@@ -1,6 +1,9 @@
-// Tells the player what each size can reach, and what a meal would cost.
+// Tells the player what each size can reach and how soon, and what a meal would cost.
 import ./board { Board }
+import ./game { turns_for }
+import ./narration
 import ./reach
+import ./routes
 import ./shrimp { Shrimp }
 import ./sponge { Chamber, Sponge, sizes }
 
@@ -84,4 +87,18 @@ pub fn reach_by_size(sponge: Sponge) -> Text {
   }
 
   text
+}
+
+// Gives a shrimp's shortest route to a chamber, or the reason that it has none.
+pub fn route(board: Board, turns_left: Size, shrimp: Shrimp, to: Chamber) -> Text {
+  stops = routes.shortest(board, shrimp, to) else {
+    fits = reach.region(board.sponge, board.size_of(shrimp), board.chamber_of(shrimp)).has(to)
+    if not fits { return narration.explain(board, :no_route(shrimp, to)) }
+    return "Larger rivals block {shrimp.label}'s way to {to.letter()}."
+  }
+
+  if stops.is_empty() { return narration.explain(board, :already_there(shrimp)) }
+  turns = stops.size.with_noun("turn")
+  late = if stops.size > turns_for(shrimp.team, turns_left) { " That's too late." } else { "" }
+  "{shrimp.label} gets to {to.letter()} in {turns}: {letters(stops)}.{late}"
 }

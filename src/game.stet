@@ -43,6 +43,12 @@ pub fn team_to_play(turns_left: Size) -> Team {
   if turns_left % 2 == 0 { :computer } else { :player }
 }
 
+// Returns how many of the turns that are left are this team's. The player has the last one.
+pub table turns_for(team: Team, turns_left: Size) -> Size {
+  :player   | _ => turns_left.ceil_div(2)
+  :computer | _ => turns_left / 2
+}
+
 pub fn Game.new(board: Board, worths: Worths) -> Game {
   claim every team: Team {
     every chamber: Chamber {

@@ -9,6 +9,8 @@ test "the teams take turns for 16 rounds, and the player has the last word" {
   for round in 1..=16 {
     for team in [Team.computer, Team.player] {
       expect (game.round(), game.to_play(), game.is_over()) == (round, team, false)
+      expect turns_for(:player, game.turns_left) == 17 - round
+      expect turns_for(:computer, game.turns_left) == 16 - round + Int(team == :computer)
       game.play(:pass)
     }
   }

@@ -66,3 +66,40 @@ test "a bad option is refused" with scenarios {
     }
   })
 }
+
+// Gives some orders at the normal level, and returns what's printed for the questions after them.
+fn answers(seed: Int, orders: Str, questions: [Str]) -> List<Text> {
+  earlier = run_command("--seed {seed}", input: orders).stdout
+  whole = run_command("--seed {seed}", input: "{orders}{questions.join("\n")}\n").stdout
+  added = whole.strip_prefix(earlier) else panic("the same orders gave another game")
+  added.lines().map(line => "{line}")
+}
+
+// Pip tries B, and then the player passes until this round.
+fn idle_until(round: Int) -> Text { "pip b\n" + "pass\n".repeat(round - 2) }
+
+test "route lists the stops, or says why there are none" with scenarios {
+  with_game(() => {
+    expect answers(7, "", ["route pip d", "route p k", "route pip f", "route pip z"]) == [
+      "Pip gets to D in 2 turns: A D.",
+      "Pip gets to K in 1 turn: K.",
+      "Pip is already there.",
+      "There's no such chamber. They go from A to O.",
+    ]
+    expect answers(7, "pip k\n", ["route qiu g", "route xan l"])
+      == ["Larger rivals block Qiu's way to G.", "XAN gets to L in 2 turns: H L."]
+    expect answers(7, "pip k\npip eat\nyes\n", ["route pip f"])
+      == ["Pip (size 2) is too big for every way to F."]
+  })
+}
+
+test "in the last round, the player has one turn for a route, and the computer none"
+    with scenarios {
+  with_game(() => {
+    expect answers(74, idle_until(16), ["route pip g", "route pip e", "route zed h"]) == [
+      "Pip gets to G in 1 turn: G.",
+      "Pip gets to E in 2 turns: B E. That's too late.",
+      "ZED gets to H in 1 turn: H. That's too late.",
+    ]
+  })
+}

@@ -17,7 +17,9 @@ pub const help = """
   These are free.
     pip                where Pip, or any shrimp, can go now and as it grows
     reach              what each size can reach
+    route pip d        the fewest swims that take Pip, or any shrimp, to D
     map, rules, help, quit
+  Turns are counted as if the other shrimp stay still, and no more bait drops.
   """
 
 pub const rules = """

@@ -3,7 +3,17 @@ import ./board { Action }
 import ./shrimp { Shrimp }
 import ./sponge { Chamber }
 
-pub type Order = act(Action) | inspect(Shrimp) | reach | map | help | rules | yes | no | quit
+pub type Order =
+  | act(Action)
+  | inspect(Shrimp)
+  | route(Shrimp, Chamber)
+  | reach
+  | map
+  | help
+  | rules
+  | yes
+  | no
+  | quit
 
 pub table Misread | message: Str {
   unknown_order   | "That isn't an order. Try \"pip g\" or \"pip eat\", or type \"help\"."
@@ -27,6 +37,8 @@ pub fn parse(line: Str) -> Order {
     ["quit" | "exit"] => :quit
     ["pass"] => :act(:pass)
     ["reach", who] => :inspect(shrimp(who))
+    ["route", who, to] => :route(shrimp(who), chamber(to))
+    ["route", _] => fail Misread.unknown_order  // Or "route p" would be a swim by a shrimp "route".
     [who, "eat"] | ["eat", who] => :act(:eat(shrimp(who)))
     [who, "swim" | "move", to] | ["swim" | "move", who, to] => :act(:swim(shrimp(who), chamber(to)))
     [who, "shove", victim, to] | ["shove", who, victim, to] => {

@@ -8,6 +8,7 @@ expect parse("eat r") == :act(:eat(:roo))
 expect parse("roo e") == :act(:swim(:roo, :e))
 expect parse("t shove u to c") == :act(:shove(:tam, :uma, :c))
 expect parse("reach vex") == :inspect(:vex)
+expect parse("Route Pip to D") == :route(:pip, :d)
 expect parse("q") == :inspect(:qiu)
 expect parse("") == :map
 
@@ -28,6 +29,7 @@ test "however far a name is shortened, it means that shrimp, alone or in any ord
       expect parse(line) == :act(:swim(one, to))
     }
 
+    expect parse("route {word} {place}") == :route(one, to)
     expect parse("{word} shove vex {place}") == :act(:shove(one, :vex, to))
     expect parse("shove pip {word} {place}") == :act(:shove(:pip, one, to))
   }
@@ -35,6 +37,12 @@ test "however far a name is shortened, it means that shrimp, alone or in any ord
 
 expect parse("bob g") fails :unknown_shrimp
 expect parse("pip z") fails :unknown_chamber
+expect parse("route bob g") fails :unknown_shrimp
+expect parse("route pip z") fails :unknown_chamber
+
+test "a route needs one shrimp and one chamber" {
+  expect parse(each("route", "route pip", "route p", "route pip d e")) fails :unknown_order
+}
 
 test "anything else isn't an order" {
   expect parse(each("dance", "pip eats", "pip shove vex", "pip g h", "é")) fails :unknown_order

@@ -218,6 +218,7 @@ pub fn Session.respond(edit self, line: Str) -> Text {
     :no if diner is some(shrimp) => "{shrimp.label} leaves it. Your order?"
     :yes | :no => "There's no question to answer. To be offered a meal, try \"pip eat\"."
     :inspect(shrimp) => advice.about_shrimp(@game.board, shrimp)
+    :route(shrimp, to) => advice.route(@game.board, @game.turns_left, shrimp, to)
     :reach => advice.reach_by_size(@game.board.sponge)
     :map => narration.situation(@game)
     :help => manual.help

@@ -28,6 +28,13 @@ test "any other answer calls the meal off" {
   expect session.game.board.size_of(:pip) == 1
 }
 
+test "counting turns calls the meal off, and changes nothing else" {
+  var session = tempted()
+  _ = session.respond("pip eat")
+  _ = session.respond(each("route pip d", "route pip z"))
+  expect session == tempted()
+}
+
 test "turning a meal down costs nothing" {
   var session = tempted()
   _ = session.respond("pip eat")
