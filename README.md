@@ -36,6 +36,9 @@ A name's first letter will do, as in `p g`. With `--seed 7`, try `pip k` and the
       Pip would be shut in K for the rest of the game.
     Eat? (yes or no)
 
+If the grown shrimp would still fit the way to some chambers, but couldn't get there in time, the
+warning lists those too: "Of those, blocked by rivals or too far for the turns left: A G".
+
 ## What's proved
 
 The proofs start from an order that has been read, and are about turns that finish without a crash.

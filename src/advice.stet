@@ -34,7 +34,19 @@ pub proof fn the_cost_is_exact(board: Board, shrimp: Shrimp, to: Chamber) {
   }
 }
 
-pub fn meal_warning(board: Board, shrimp: Shrimp) -> Text {
+// Returns those of `kept` that a shrimp has no route to in time, once its meal has used a turn.
+fn missed_after_meal(
+  board: Board,
+  turns_left: Size,
+  shrimp: Shrimp,
+  kept: [Chamber],
+) -> List<Chamber> {
+  fed = board.after(shrimp.team, :eat(shrimp))
+  turns = turns_for(shrimp.team, turns_left) - 1
+  kept.filter(to => not (routes.shortest(fed, shrimp, to) is some(stops) and stops.size <= turns))
+}
+
+pub fn meal_warning(board: Board, turns_left: Size, shrimp: Shrimp) -> Text {
   // It gives this shrimp's size after the meal, and the whole of this meal's cost.
   claim {
     growth = "from size {board.size_of(shrimp)} to {board.size_after_meal(shrimp)}"
@@ -45,10 +57,15 @@ pub fn meal_warning(board: Board, shrimp: Shrimp) -> Text {
   from = board.chamber_of(shrimp)
   grown = board.size_after_meal(shrimp)
   kept = reach.region(board.sponge, grown, from).chambers()
-  outcome = if kept == [from] {
+  var outcome = if kept == [from] {
     "{shrimp.label} would be shut in {from.letter()} for the rest of the game."
   } else {
     "Still in reach: {letters(kept)}"
+  }
+
+  missed = missed_after_meal(board, turns_left, shrimp, kept)
+  if not missed.is_empty() {
+    outcome += "\n  Of those, blocked by rivals or too far for the turns left: {letters(missed)}"
   }
 
   """

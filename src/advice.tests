@@ -2,10 +2,13 @@ import ./board { Food }
 import ./fixtures { Walls, board_with, small_sponge }
 import ./shrimp { Body }
 
+// Both teams have time for a meal and then any route.
+const early = 31
+
 fn warning(chamber: Chamber, size: Int, food: Food) -> List<Text> {
   var board = board_with([(:pip, chamber, size)])
   board.put_food(chamber, food)
-  meal_warning(board, :pip).lines().map(line => "{line.trim()}")
+  meal_warning(board, early, :pip).lines().map(line => "{line.trim()}")
 }
 
 expect warning(:a, 1, :feast) == [
@@ -17,6 +20,22 @@ expect warning(:a, 1, :feast) == [
 
 expect warning(:a, 1, :crumb)[1] == "Put out of reach: none"
 expect warning(:h, 3, :crumb)[2] == "Pip would be shut in H for the rest of the game."
+
+test "the warning counts the grown shrimp's turns, after the one that the meal uses" {
+  // At size 2, Pip is two swims from H and I, three from E and J, and four from D.
+  var board = board_with([(:pip, :a, 1)])
+  board.put_food(:a, :crumb)
+  (turns_left, missed) = each((1, "B C D E F G H I J"), (3, "D E H I J"), (5, "D E J"), (7, "D"))
+  expect meal_warning(board, turns_left, :pip).lines()[3..]
+    == ["  Of those, blocked by rivals or too far for the turns left: {missed}", "Eat? (yes or no)"]
+}
+
+test "only a rival that's larger than the grown shrimp blocks it" {
+  var board = board_with([(:pip, :g, 1), (:vex, :g, 5), (:wub, :h, 3), (:xan, :i, 4)])
+  board.put_food(:g, :feast)
+  expect meal_warning(board, early, :pip).lines()[2..4]
+    == ["  Still in reach: G H I", "  Of those, blocked by rivals or too far for the turns left: I"]
+}
 
 // Finds where a shrimp can go by trying every swim, over and over.
 fn explored(start: Board, shrimp: Shrimp) -> List<Chamber> {
@@ -48,7 +67,7 @@ test "the printed letters are where the shrimp could swim before its meal, and c
 ) {
   var board = Board(walls.sponge(), [Body { chamber, size }; 10])
   board.put_food(chamber, food)
-  text = meal_warning(board, :pip)
+  text = meal_warning(board, early, :pip)
   printed = text.lines()[1].words().list()
 
   before = explored(board, :pip)
@@ -88,7 +107,7 @@ test "the whole warning is true of the shrimp that asked, wherever the others ar
       {outcome}
     Eat? (yes or no)
     """
-  expect meal_warning(board, shrimp) == expected
+  expect meal_warning(board, early, shrimp) == expected
 }
 
 test "a shrimp's swims leave out a guarded chamber, and its reach doesn't" {

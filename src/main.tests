@@ -103,3 +103,17 @@ test "in the last round, the player has one turn for a route, and the computer n
     ]
   })
 }
+
+test "a meal's warning marks what's in reach but blocked, or too far" with scenarios {
+  with_game(() => {
+    expect answers(74, idle_until(12), ["pip eat"]) == [
+      "Pip would grow from size 1 to 3, and can never shrink.",
+      "  Put out of reach: B C D E H I J K L M N O",
+      "  Still in reach: A F G",
+      "  Of those, blocked by rivals or too far for the turns left: A",
+      "Eat? (yes or no)",
+    ]
+    expect answers(74, idle_until(16), ["pip eat"])[3]
+      == "  Of those, blocked by rivals or too far for the turns left: A G"
+  })
+}

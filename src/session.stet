@@ -149,7 +149,7 @@ fn Session.offer_meal(edit self, shrimp: Shrimp) -> Text {
   }
 
   @diner = shrimp
-  advice.meal_warning(board, shrimp)
+  advice.meal_warning(board, @game.turns_left, shrimp)
 }
 
 // The action that a line commits the player to. Asking for a meal is only a question.
@@ -206,7 +206,9 @@ pub fn Session.respond(edit self, line: Str) -> Text {
     }
   }
 
-  claim if @diner is some(one) { result == advice.meal_warning(@game.board, one) }
+  claim if @diner is some(one) {
+    result == advice.meal_warning(@game.board, @game.turns_left, one)
+  }
 
   // Only the very next line can accept a meal, so its warning can't go out of date.
   diner = @diner.take()
