@@ -1,6 +1,7 @@
 // Too Big for the Door. This is the only module that reads or prints.
 import cli
 import io
+import ./advice
 import ./game { Game }
 import ./narration
 import ./opponent { Level }
@@ -19,7 +20,8 @@ claim never uses opponent.choose except [session.computer_turn]
 claim never uses Game.drop_bait except [session.computer_turn]
 
 // Only these two methods give out a game's worths, so no other reply can give away a hidden one.
-claim never uses Game.view except [narration.situation, session.computer_turn]
+// Each function that's let off has a proof of its own that it can't peek.
+claim never uses Game.view except [narration.situation, advice.plan, session.computer_turn]
 claim never uses Game.score except [narration.situation]
 
 fn play(seed: u32, level: Level) {

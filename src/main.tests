@@ -117,3 +117,31 @@ test "a meal's warning marks what's in reach but blocked, or too far" with scena
       == "  Of those, blocked by rivals or too far for the turns left: A G"
   })
 }
+
+test "plan names each team's quickest pair, and calls off a waiting meal" with scenarios {
+  with_game(() => {
+    lines = answers(7, "pip k\npip eat\n", ["plan", "yes"])
+    expect lines[..7] == [
+      "Turns to hold each chamber, if the other team stays still:",
+      "  H 7pt: you 2 (Pip Qiu), computer 2 (UMA XAN)",
+      "  K 6pt: you 1 (Pip Qiu), computer 4 (UMA VEX)",
+      "  L 4pt: you 2 (Pip Qiu), computer 4 (UMA XAN)",
+      "  G 3pt: you can't, computer 1 (UMA XAN)",
+      "  F 1pt: you 0 (Qiu Roo), computer 3 (UMA XAN)",
+      "  A ?: you 2 (Qiu Roo), computer 3 (UMA XAN)",
+    ]
+    expect lines[16..] == ["There's no question to answer. To be offered a meal, try \"pip eat\"."]
+    expect answers(7, "pip k\n", ["plan"]) == lines[..16]
+  })
+}
+
+test "plan leaves out the chambers that nobody could hold in time" with scenarios {
+  with_game(() => {
+    expect answers(74, idle_until(16), ["plan"]) == [
+      "Turns to hold each chamber, if the other team stays still:",
+      "  H 7pt: you can't, computer 0 (UMA WUB)",
+      "  F 1pt: you 0 (Pip Qiu), computer can't",
+      "  L ?: you can't, computer 0 (VEX ZED)",
+    ]
+  })
+}

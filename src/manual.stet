@@ -18,6 +18,7 @@ pub const help = """
     pip                where Pip, or any shrimp, can go now and as it grows
     reach              what each size can reach
     route pip d        the fewest swims that take Pip, or any shrimp, to D
+    plan               how soon each team could hold each chamber, and with whom
     map, rules, help, quit
   Turns are counted as if the other shrimp stay still, and no more bait drops.
   """

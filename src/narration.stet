@@ -52,17 +52,16 @@ pub fn explain(board: Board, refusal: Refusal) -> Text {
   }
 }
 
+pub fn known_worth(view: View, chamber: Chamber) -> Text {
+  view.worths[Int(chamber)].map(points => "{points}pt") else "?"
+}
+
 // Lists the chambers that a team holds, with their worths as far as the view knows them.
 fn holdings(view: View, team: Team) -> Text {
   held = Chamber.all.filter(chamber => scoring.holds(view.board, team, chamber))
   if held.is_empty() { return "nothing" }
 
-  held
-    .map(chamber => {
-      worth = view.worths[Int(chamber)].map(points => "{points}pt") else "?"
-      "{chamber.letter()} ({worth})"
-    })
-    .join(" and ")
+  held.map(chamber => "{chamber.letter()} ({known_worth(view, chamber)})").join(" and ")
 }
 
 fn verdict(game: Game) -> Text {

@@ -7,6 +7,7 @@ pub type Order =
   | act(Action)
   | inspect(Shrimp)
   | route(Shrimp, Chamber)
+  | plan
   | reach
   | map
   | help
@@ -30,6 +31,7 @@ pub fn parse(line: Str) -> Order {
   match lowered.words().filter(word => word != "to") {
     [] | ["map"] => :map
     ["reach"] => :reach
+    ["plan"] => :plan
     ["help" | "?"] => :help
     ["rules"] => :rules
     ["yes" | "y"] => :yes

@@ -9,6 +9,7 @@ expect parse("roo e") == :act(:swim(:roo, :e))
 expect parse("t shove u to c") == :act(:shove(:tam, :uma, :c))
 expect parse("reach vex") == :inspect(:vex)
 expect parse("Route Pip to D") == :route(:pip, :d)
+expect parse("PLAN") == :plan
 expect parse("q") == :inspect(:qiu)
 expect parse("") == :map
 

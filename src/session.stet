@@ -221,6 +221,7 @@ pub fn Session.respond(edit self, line: Str) -> Text {
     :yes | :no => "There's no question to answer. To be offered a meal, try \"pip eat\"."
     :inspect(shrimp) => advice.about_shrimp(@game.board, shrimp)
     :route(shrimp, to) => advice.route(@game.board, @game.turns_left, shrimp, to)
+    :plan => advice.plan(@game)
     :reach => advice.reach_by_size(@game.board.sponge)
     :map => narration.situation(@game)
     :help => manual.help

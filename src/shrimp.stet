@@ -25,6 +25,11 @@ pub table Shrimp | team: Team | label: Str {
 
 pub const shrimp_count = Shrimp.all.size
 
+// Lists a team's shrimp alphabetically, which the table above doesn't.
+pub fn Team.members(self) -> List<Shrimp> {
+  Shrimp.all.filter(one => one.team == self).sorted_by(one => one.name)
+}
+
 // What can change about a shrimp.
 pub data Body { chamber: Chamber, size: BodySize = 1 }
 
