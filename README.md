@@ -28,6 +28,7 @@ fits an opening marked (1) or (2), and will never leave B, C and D. You haven't 
 | `pip`, `reach` | see what one shrimp, or each size, can reach. These don't take a turn |
 | `route pip d` | see the fewest swims that take a shrimp of either team to D, and whether that's too late |
 | `plan` | see how many turns each team needs to hold each chamber by swimming alone, and with which pair |
+| `threats` | see which rival, acting alone, could soonest shove each of your shrimp. It may eat on the way |
 | `map`, `rules`, `help`, `quit` | see the sponge again, read the rules or the orders, or leave |
 
 A name's first letter will do, as in `p g`. With `--seed 7`, try `pip k` and then `pip eat`:

@@ -5,8 +5,9 @@ import ./narration
 import ./pairs { Pair }
 import ./reach
 import ./routes
-import ./shrimp { Shrimp }
+import ./shrimp { Shrimp, Team }
 import ./sponge { Chamber, Sponge, sizes }
+import ./threats
 
 fn letters(chambers: [Chamber]) -> Text {
   // A chamber's letter is written if it's in the list, and not otherwise.
@@ -151,4 +152,33 @@ pub proof fn the_plan_cannot_peek(one: Game, other: Game) {
   require one.view(:player) == other.view(:player)
 
   claim plan(one) == plan(other)
+}
+
+// Returns the player's shrimp that share this one's chamber and size, and so are in the same
+// danger.
+fn lookalikes(board: Board, shrimp: Shrimp) -> List<Shrimp> {
+  Team.player.members().filter(one => {
+    board.chamber_of(one) == board.chamber_of(shrimp)
+      and board.size_of(one) == board.size_of(shrimp)
+  })
+}
+
+// Returns none if no rival could shove this shrimp in time.
+fn threat_line(board: Board, turns_left: Size, victim: Shrimp) -> Text? {
+  threat = try threats.soonest(board, turns_for(:computer, turns_left), victim)
+  names = lookalikes(board, victim).map(one => one.label).join(" ")
+  place = board.chamber_of(victim).letter()
+  how = if board.size_of(threat.rival) > board.size_of(victim) { "" } else { ", by eating" }
+  "{names} in {place}: {threat.rival.label} can shove in {threat.turns.with_noun("turn")}{how}."
+}
+
+// Names the rival that could soonest shove each of the player's shrimp.
+pub fn threat_report(board: Board, turns_left: Size) -> Text {
+  leaders = Team.player.members().filter(one => lookalikes(board, one).first() == one)
+  lines = leaders.filter_map(one => threat_line(board, turns_left, one))
+  if lines.is_empty() {
+    return "No rival acting alone can shove your shrimp in time."
+  }
+
+  lines.join("\n")
 }

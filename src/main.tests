@@ -145,3 +145,20 @@ test "plan leaves out the chambers that nobody could hold in time" with scenario
     ]
   })
 }
+
+test "threats names the rival that could shove soonest, if that's in time" with scenarios {
+  with_game(() => {
+    expect answers(7, "", ["threats"])
+      == ["Pip Qiu Roo Sal Tam in F: XAN can shove in 2 turns, by eating."]
+    expect answers(7, "pip k\n", ["threats"]) == [
+      "Pip in K: UMA can shove in 4 turns, by eating.",
+      "Qiu Roo Sal Tam in F: XAN can shove in 1 turn.",
+    ]
+    expect answers(7, "pip k\npip eat\nyes\n", ["threats"])
+      == ["Qiu Roo Sal Tam in F: XAN can shove in 1 turn."]
+    expect answers(74, idle_until(12), ["threats"])
+      == ["Pip Qiu Roo Sal Tam in F: UMA can shove in 3 turns."]
+    expect answers(74, idle_until(16), ["threats"])
+      == ["No rival acting alone can shove your shrimp in time."]
+  })
+}

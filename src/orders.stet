@@ -8,6 +8,7 @@ pub type Order =
   | inspect(Shrimp)
   | route(Shrimp, Chamber)
   | plan
+  | threats
   | reach
   | map
   | help
@@ -32,6 +33,7 @@ pub fn parse(line: Str) -> Order {
     [] | ["map"] => :map
     ["reach"] => :reach
     ["plan"] => :plan
+    ["threats"] => :threats
     ["help" | "?"] => :help
     ["rules"] => :rules
     ["yes" | "y"] => :yes

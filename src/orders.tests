@@ -10,6 +10,7 @@ expect parse("t shove u to c") == :act(:shove(:tam, :uma, :c))
 expect parse("reach vex") == :inspect(:vex)
 expect parse("Route Pip to D") == :route(:pip, :d)
 expect parse("PLAN") == :plan
+expect parse("threats") == :threats
 expect parse("q") == :inspect(:qiu)
 expect parse("") == :map
 

@@ -222,6 +222,7 @@ pub fn Session.respond(edit self, line: Str) -> Text {
     :inspect(shrimp) => advice.about_shrimp(@game.board, shrimp)
     :route(shrimp, to) => advice.route(@game.board, @game.turns_left, shrimp, to)
     :plan => advice.plan(@game)
+    :threats => advice.threat_report(@game.board, @game.turns_left)
     :reach => advice.reach_by_size(@game.board.sponge)
     :map => narration.situation(@game)
     :help => manual.help

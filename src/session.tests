@@ -31,7 +31,7 @@ test "any other answer calls the meal off" {
 test "counting turns calls the meal off, and changes nothing else" {
   var session = tempted()
   _ = session.respond("pip eat")
-  _ = session.respond(each("route pip d", "route pip z", "plan"))
+  _ = session.respond(each("route pip d", "route pip z", "plan", "threats"))
   expect session == tempted()
 }
 
