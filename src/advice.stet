@@ -110,6 +110,12 @@ pub fn reach_by_size(sponge: Sponge) -> Text {
 
 // Gives a shrimp's shortest route to a chamber, or the reason that it has none.
 pub fn route(board: Board, turns_left: Size, shrimp: Shrimp, to: Chamber) -> Text {
+  // The route that's proved legal and shortest is the one that's shown, with its length.
+  claim if routes.shortest(board, shrimp, to) is some(found) and not found.is_empty() {
+    heading = "{shrimp.label} gets to {to.letter()} in {found.size.with_noun("turn")}"
+    result.starts_with("{heading}: {letters(found)}.")
+  }
+
   stops = routes.shortest(board, shrimp, to) else {
     fits = reach.region(board.sponge, board.size_of(shrimp), board.chamber_of(shrimp)).has(to)
     if not fits { return narration.explain(board, :no_route(shrimp, to)) }

@@ -102,6 +102,20 @@ pub spec fn was_carried_out(was: Board, action: Action, now: Board) -> Bool {
     }
 }
 
+// The board as it would be with one shrimp somewhere else, and every other where it is.
+pub spec fn with_shrimp_in(board: Board, shrimp: Shrimp, chamber: Chamber) -> Board {
+  var moved = board
+  moved.bodies[Int(shrimp)].chamber = chamber
+  moved
+}
+
+// That's just the board that a real swim leads to.
+pub proof fn a_swim_only_moves_the_swimmer(board: Board, shrimp: Shrimp, to: Chamber) {
+  claim if board.after(shrimp.team, :swim(shrimp, to)) returns next {
+    next == with_shrimp_in(board, shrimp, to)
+  }
+}
+
 pub fn Board.new(sponge: Sponge, bodies: [Body; shrimp_count]) -> Board {
   Board { sponge, bodies, larder: [none; chamber_count] }
 }
