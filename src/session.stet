@@ -8,6 +8,7 @@ import ./narration
 import ./opponent { Level }
 import ./orders { Order }
 import ./shrimp { Shrimp }
+import ./threats
 
 pub type Session {
   game: Game,
@@ -58,6 +59,7 @@ fn computer_turn(edit game: Game, level: Level) -> Text {
   }
 
   claim game.turns_left == old game.turns_left - 1
+  claim only_the_exposed_moved(old game.board, game.board)
   claim is_fair_answer(old game.board, game.board) and nobody_shrank(old game.board, game.board)
 
   action = opponent.choose(game.view(:computer), level)
@@ -123,6 +125,15 @@ spec fn is_fair_answer(was: Board, now: Board) -> Bool {
   }
 }
 
+// `threats` gives an exposed shrimp 1 turn, so the player could have known of each of these shoves.
+spec fn only_the_exposed_moved(was: Board, now: Board) -> Bool {
+  every one: Shrimp {
+    if one.team == :player and now.chamber_of(one) != was.chamber_of(one) {
+      threats.is_exposed(was, one)
+    }
+  }
+}
+
 // Plays the player's action, and the computer's answer.
 fn Session.play(edit self, action: Action) -> Text {
   require @game.to_play() == :player
@@ -135,6 +146,8 @@ fn Session.play(edit self, action: Action) -> Text {
   }
 
   claim if @game != old @game { result.ends_with(narration.situation(@game)) }
+
+  claim if action is :pass { only_the_exposed_moved(old @game.board, @game.board) }
 
   var news = "You: {narration.describe(@game.board, action)}\n"
   @game.play(action) catch refusal { return narration.explain(@game.board, refusal) }
@@ -180,6 +193,22 @@ pub fn Session.respond(edit self, line: Str) -> Text {
 
   // Each round's reply ends with the position as it now is, so the last one gives the result.
   claim if @game != old @game { result.ends_with(narration.situation(@game)) }
+
+  // A shove straight after a pass is one that `threats` gives 1 turn.
+  claim if orders.parse(line) returns :act(:pass) {
+    only_the_exposed_moved(old @game.board, @game.board)
+  }
+
+  claim if orders.parse(line) returns :threats {
+    result == advice.threat_report(@game.board, @game.turns_left)
+  }
+
+  // The other two counts are also of the game as it stands.
+  claim if orders.parse(line) returns :route(one, to) {
+    result == advice.route(@game.board, @game.turns_left, one, to)
+  }
+
+  claim if orders.parse(line) returns :plan { result == advice.plan(@game) }
 
   // Only quitting stops a game early.
   claim @is_finished() == (@game.is_over() or orders.parse(line) returns :quit)

@@ -27,6 +27,8 @@ pub const shrimp_count = Shrimp.all.size
 
 // Lists a team's shrimp alphabetically, which the table above doesn't.
 pub fn Team.members(self) -> List<Shrimp> {
+  claim every one: Shrimp { result.has(one) == (one.team == self) }
+
   Shrimp.all.filter(one => one.team == self).sorted_by(one => one.name)
 }
 

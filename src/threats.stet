@@ -1,5 +1,5 @@
 // How soon one of the computer's shrimp, acting alone, could shove each of the player's.
-import ./board { Action, Board, Food }
+import ./board { Action, Board, Food, is_legal }
 import ./reach
 import ./shrimp { Shrimp, Team, speed }
 import ./sponge { BodySize, Chamber }
@@ -7,11 +7,19 @@ import ./sponge { BodySize, Chamber }
 // `turns` includes the shove's turn.
 pub data Threat { rival: Shrimp, turns: Int }
 
+// Whether the rules would let the computer shove this shrimp, if it were its turn.
+pub spec fn is_exposed(board: Board, victim: Shrimp) -> Bool {
+  any rival: Shrimp { is_exposed_to(board, rival, victim) }
+}
+
+spec fn is_exposed_to(board: Board, rival: Shrimp, victim: Shrimp) -> Bool {
+  any to: Chamber { is_legal(board, :computer, :shove(rival, victim, to)) }
+}
+
 fn can_shove(board: Board, rival: Shrimp, victim: Shrimp) -> Bool {
-  place = board.chamber_of(victim)
-  Chamber.all.any(to => {
-    place.is_beside(to) and board.refusal(:computer, :shove(rival, victim, to)) is none
-  })
+  claim result == is_exposed_to(board, rival, victim)
+
+  Chamber.all.any(to => board.refusal(:computer, :shove(rival, victim, to)) is none)
 }
 
 fn swims_and_meals(board: Board, rival: Shrimp) -> List<Action> {
@@ -28,9 +36,14 @@ fn progress(board: Board, rival: Shrimp) -> (Chamber, BodySize, List<Food?>) {
 
 // Plays out the rival's choices by the real rules, a turn at a time, for at most `limit` turns.
 fn turns_to_shove(start: Board, limit: Size, rival: Shrimp, victim: Shrimp) -> Int? {
+  claim (result == 1) == (limit > 0 and is_exposed_to(start, rival, victim))
+  claim if result is some(turns) { 1 <= turns <= limit }
+
   var boards: List<Board> = [start], seen = Set.of([progress(start, rival)])
-  for turn in 1..=limit {
-    if boards.any(board => can_shove(board, rival, victim)) { return turn }
+  for spent in 0..limit {
+    invariant if spent == 0 { boards == [start] } else { not is_exposed_to(start, rival, victim) }
+
+    if boards.any(board => can_shove(board, rival, victim)) { return spent + 1 }
 
     var later = List<Board>()
     for board in boards {
@@ -49,7 +62,26 @@ fn turns_to_shove(start: Board, limit: Size, rival: Shrimp, victim: Shrimp) -> I
 // Returns none if no rival could shove the victim within `turns`. A tie goes to the alphabetically
 // first rival.
 pub fn soonest(board: Board, turns: Size, victim: Shrimp) -> Threat? {
-  Team.computer.members()
-    .filter_map(rival => Threat { rival, turns: try turns_to_shove(board, turns, rival, victim) })
-    .min_by(threat => threat.turns)
+  claim (result is some(threat) and threat.turns == 1) == (turns > 0 and is_exposed(board, victim))
+  claim if result is some(threat) and threat.turns == 1 {
+    is_exposed_to(board, threat.rival, victim)
+  }
+
+  rivals = Team.computer.members()
+  var found = List<Threat>()
+  for at, rival in rivals {
+    invariant every tried in rivals[..at] {
+      if turns > 0 and is_exposed_to(board, tried, victim) {
+        found.has(Threat { rival: tried, turns: 1 })
+      }
+    }
+
+    if turns_to_shove(board, turns, rival, victim) is some(needed) {
+      found.push(Threat { rival, turns: needed })
+    }
+  }
+
+  prove every threat in found { threat.turns >= 1 }
+  prove if turns > 0 and is_exposed(board, victim) { found.any(threat => threat.turns == 1) }
+  found.min_by(threat => threat.turns)
 }
