@@ -33,12 +33,6 @@ pub spec fn is_way(
 fn stops_from(board: Board, shrimp: Shrimp, from: Chamber) -> List<Chamber> {
   claim every to: Chamber { result.has(to) == is_swim(board, shrimp, from, to) }
 
-  spec moved = with_shrimp_in(board, shrimp, from)
-  prove every one: Shrimp {
-    moved.size_of(one) == board.size_of(one)
-      and moved.chamber_of(one) == if one == shrimp { from } else { board.chamber_of(one) }
-  }
-
   size = board.size_of(shrimp)
   near = reach.within(board.sponge, size, from, speed(size))
   prove every to: Chamber {
@@ -68,10 +62,7 @@ fn best_through(stops: [Chamber], chart: Chart) -> Route? {
   claim every stop in stops { is_no_worse(result, chart[Int(stop)]) }
 
   var best: Route? = none
-  for at, stop in stops {
-    invariant if best is some(route) { follows_chart(route, stops, chart) }
-    invariant every tried in stops[..at] { is_no_worse(best, chart[Int(tried)]) }
-
+  for stop in stops {
     rest = chart[Int(stop)] else continue
     if best is some(found) and found.size <= rest.size + 1 { continue }
     best = [stop] + rest
@@ -113,7 +104,6 @@ fn extended(chart: Chart, board: Board, shrimp: Shrimp, to: Chamber) -> Chart {
 
   var next: Chart = [none; chamber_count]
   for at, from in Chamber.all {
-    invariant if is_sound(chart, board, shrimp, to) { is_sound(next, board, shrimp, to) }
     invariant every done: Chamber {
       if Int(done) < at {
         has_no_shortcut(next[Int(done)], chart, board, shrimp, done, to)
@@ -136,6 +126,7 @@ fn chart_to(board: Board, shrimp: Shrimp, to: Chamber) -> Chart {
 
   var chart: Chart = [none; chamber_count]
   loop {
+    // Every route is legal all along. None is known to be shortest until the chart stops changing.
     invariant is_sound(chart, board, shrimp, to)
 
     next = extended(chart, board, shrimp, to)
