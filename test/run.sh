@@ -6,6 +6,13 @@ set -eu
 yes pass | "$PROGRAM" --seed 4294967295 --level hard > out
 tail -n 1 out | grep -q '^The game is over. The computer wins'
 
+# Counting turns in every round leaves a game as it would have been.
+yes pass | "$PROGRAM" --seed 74 > quiet
+yes "$(printf 'route pip o\nplan\nthreats\npass')" | "$PROGRAM" --seed 74 > out
+[ "$(grep -c '^Turns to hold' out)" = 16 ]
+played='^(You|Computer|Round|The |[+|])'
+[ "$(grep -E "$played" out)" = "$(grep -E "$played" quiet)" ]
+
 # Bytes that aren't text, and a 10 MB line, are only typos.
 { printf '\377\000\033[2J\n'; head -c 10000000 /dev/zero | tr '\0' p; printf '\nmap\r\n'; } > in
 "$PROGRAM" --seed 1 < in > out
