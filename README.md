@@ -41,6 +41,34 @@ A name's first letter will do, as in `p g`. With `--seed 7`, try `pip k` and the
 If the grown shrimp would still fit the way to some chambers, but couldn't get there in time, the
 warning lists those too: "Of those, blocked by rivals or too far for the turns left: A G".
 
+## Counting turns
+
+`route`, `plan` and `threats` are free. Each counts from the board as it stands, with every other
+shrimp staying still and no new bait. "In time" means within that team's turns left, and the computer
+has one fewer than you. These answers are for `--seed 7`, after `pip k`.
+
+`route xan l` lists each stop, and adds "That's too late." if it isn't in time. If there's no route,
+it says whether the shrimp is too big, or larger rivals block it.
+
+    XAN gets to L in 2 turns: H L.
+
+`plan` has a line for each chamber that either team could hold in time, with the richest known ones
+first. A team's number is its quickest pair's two routes added together, and that pair has to outweigh
+any rival pair that's there now.
+
+    Turns to hold each chamber, if the other team stays still:
+      H 7pt: you 2 (Pip Qiu), computer 2 (UMA XAN)
+      K 6pt: you 1 (Pip Qiu), computer 4 (UMA VEX)
+      L 4pt: you 2 (Pip Qiu), computer 4 (UMA XAN)
+      G 3pt: you can't, computer 1 (UMA XAN)
+      ...
+
+`threats` counts a rival's swims, its meals and the shove itself. "By eating" means that the rival
+isn't larger yet. A shrimp that no rival acting alone could shove in time is left out.
+
+    Pip in K: UMA can shove in 4 turns, by eating.
+    Qiu Roo Sal Tam in F: XAN can shove in 1 turn.
+
 ## What's proved
 
 The proofs start from an order that has been read, and are about turns that finish without a crash.
@@ -59,8 +87,19 @@ The proofs start from an order that has been read, and are about turns that fini
 **Meals**
 - One of your shrimp only grows straight after a reply that warned you about that meal.
 - The letters after "Put out of reach" are exactly the chambers that the shrimp has a route to before
-  the meal, and none to after it. The warning's next line, on what's still in reach, is only tested.
+  the meal, and none to after it. The warning's next lines, on what's still in reach and what's
+  blocked or too far, are only tested.
 - A `yes` to the warning always grows the shrimp, and to the size that the warning gave.
+
+**Counting turns**
+- If the others stay still, every swim of a route is legal, it ends in the chamber that you asked for,
+  and there's no shorter one. `route` finds one whenever there is one, and gives its length. That its
+  stops are printed in order, how ties are broken, "too late" and the other answers are only tested.
+- If the computer shoves one of your shrimp straight after you pass, `threats` has a line for the
+  position before that pass which names that shrimp and gives it 1 turn. Longer counts, and the rest
+  of each line, are only tested.
+- `route`, `plan` and `threats` never use a turn, and no worth that you haven't scouted makes any
+  difference to them. The plan's pairs, numbers and order are only tested.
 
 **Scoring**
 - A team holds a chamber just when it has a pair there that outweighs every rival pair there.
@@ -70,8 +109,8 @@ The proofs start from an order that has been read, and are about turns that fini
 
 **Scouting and the computer**
 - Until the end, a team knows the worths of H and of the chambers that its shrimp have had in sight,
-  and no others. The map and the list of who holds what depend only on what you know, and no other
-  reply reads the worths, apart from the computer's report of its turn. Its words are only tested.
+  and no others. The map, the list of who holds what and the plan depend only on what you know, and no
+  other reply reads the worths, apart from the computer's report of its turn. Its words are only tested.
 - Worths that the computer hasn't scouted make no difference to its action or its bait.
 - Its action is legal, and its search is given the game's level on every turn. How well it chooses,
   and how far each level looks ahead, are only tested.
@@ -89,10 +128,12 @@ The proofs start from an order that has been read, and are about turns that fini
 - The program doesn't crash or hang. Nothing proves that.
 
 The rules for swimming, eating, shoving and holding are also compared with a plain model, on generated
-sponges. That an opening only joins two neighbors is checked each time that one is made.
+sponges. So are the answers to `route`, `plan` and `threats`, and the warning's line on rivals and
+turns. That an opening only joins two neighbors is checked each time that one is made.
 
 ## The code
 
 In src/, the rules are in sponge, shrimp, reach, board, scoring and game, and layout deals a sponge.
-The computer is atlas, outlook, opponent and bait. The conversation is session, which reads with
-orders, and answers with picture, advice, narration and manual. Only main reads or prints.
+The computer is atlas, outlook, opponent and bait. Turns are counted by routes, pairs and threats.
+The conversation is session, which reads with orders, and answers with picture, advice, narration and
+manual. Only main reads or prints.
