@@ -19,7 +19,7 @@ pub const help = """
     reach              what each size can reach
     route pip d        the fewest swims that take Pip, or any shrimp, to D
     plan               how soon each team could hold each chamber, and with whom
-    threats            which rival, acting alone, could soonest shove each of yours
+    threats            which lone rival could soonest shove each of your shrimp
     map, rules, help, quit
   Turns are counted as if the other shrimp stay still, and no more bait drops.
   """
