@@ -1,7 +1,10 @@
 # Notes
 
 ## Open questions
-None.
+- Should `undo` be able to take back a meal? The ticket makes no exception for one, but that would
+  shrink a shrimp, and both rule 2 and SPEC.md say that growth can't be undone. So `undo` is refused if
+  your order was a meal, or if the computer answered it with one. The second can make a slip final
+  through no choice of yours: with `--seed 7`, XAN answers `pip k` by eating.
 
 ## Rules that must always hold
 1. No shrimp swims or is shoved through an opening smaller than itself.
@@ -14,6 +17,8 @@ None.
 8. If the others stay still, every swim of a route that I'm shown is legal, and there's no shorter route.
 9. If the computer shoves my shrimp straight after I pass, `threats` had given that shrimp 1 turn.
 10. `route`, `plan` and `threats` never use a turn, or give away a worth that I haven't scouted.
+11. After an order is taken back, the game goes on just as if I had never given it.
+12. An `undo` that's refused costs me nothing.
 
 ## Other rules
 - Every opening is known from the start. What's hidden, and has to be scouted, is each chamber's worth.
@@ -54,3 +59,9 @@ None.
   lines go alphabetically, and unthreatened shrimp are left out.
 - A meal's warning also lists the chambers still in reach that the grown shrimp has no route to in
   time, once the meal has used a turn. That line is left out if there are none.
+- `undo` takes back your last order that used a turn, the computer's answer, any bait that it dropped,
+  and what both teams scouted since. It goes back one order only, so there's none to take back in
+  round 1, or until you've used another turn. Nothing can be taken back once the game is over.
+- If a shrimp of either team has grown since that order, `undo` is refused with a line that names it,
+  or names yours if both teams ate. It's refused in the same words until you use another turn.
+- `undo` has to be typed in full. Even when it's refused, it calls off a meal that's waiting.
