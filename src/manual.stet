@@ -20,6 +20,8 @@ pub const help = """
     route pip d        the fewest swims that take Pip, or any shrimp, to D
     plan               how soon each team could hold each chamber, and with whom
     threats            which lone rival could soonest shove each of your shrimp
+    undo               take back your last turn and the computer's answer, but
+                       only one, and not if either was a meal. Type it in full
     map, rules, help, quit
   Turns are counted as if the other shrimp stay still, and no more bait drops.
   """

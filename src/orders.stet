@@ -5,6 +5,7 @@ import ./sponge { Chamber }
 
 pub type Order =
   | act(Action)
+  | undo
   | inspect(Shrimp)
   | route(Shrimp, Chamber)
   | plan
@@ -40,6 +41,7 @@ pub fn parse(line: Str) -> Order {
     ["no" | "n"] => :no
     ["quit" | "exit"] => :quit
     ["pass"] => :act(:pass)
+    ["undo"] => :undo
     ["reach", who] => :inspect(shrimp(who))
     ["route", who, to] => :route(shrimp(who), chamber(to))
     ["route", _] => fail Misread.unknown_order  // Or "route p" would be a swim by a shrimp "route".

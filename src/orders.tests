@@ -46,6 +46,12 @@ test "a route needs one shrimp and one chamber" {
   expect parse(each("route", "route pip", "route p", "route pip d e")) fails :unknown_order
 }
 
+test "undo has to be typed in full, so u is still UMA" {
+  expect parse(each("undo", "UNDO", " Undo ")) == :undo
+  expect parse("u") == :inspect(:uma)
+  expect parse(each("un", "und", "undoo", "undo pip")) fails :unknown_order
+}
+
 test "anything else isn't an order" {
   expect parse(each("dance", "pip eats", "pip shove vex", "pip g h", "é")) fails :unknown_order
 }

@@ -14,6 +14,7 @@ pub type Session {
   game: Game,
   level: Level,
   diner: Shrimp? = none,  // The shrimp whose meal the last reply warned about.
+  earlier: Game? = none,  // Where the player last used a turn, unless that was taken back.
   has_quit: Bool = false,
 }
   claim @game.is_over() or @game.to_play() == :player
@@ -150,9 +151,23 @@ fn Session.play(edit self, action: Action) -> Text {
   claim if action is :pass { only_the_exposed_moved(old @game.board, @game.board) }
 
   var news = "You: {narration.describe(@game.board, action)}\n"
+  was = @game
   @game.play(action) catch refusal { return narration.explain(@game.board, refusal) }
+  @earlier = was
   if not @game.is_over() { news += computer_turn(edit @game, @level) }
   news + narration.situation(@game)
+}
+
+// Goes back to where the player last used a turn, unless that would shrink a shrimp.
+fn Session.undo(edit self) -> Text {
+  was = @earlier else return "There's no order to take back."
+  if Shrimp.all.first_where(one => @game.board.size_of(one) > was.board.size_of(one)) is some(fed) {
+    return "That order can't be taken back: {fed.label} has eaten, and can never shrink."
+  }
+
+  @game = was
+  @earlier = none
+  "Your last order is taken back.\n" + narration.situation(@game)
 }
 
 fn Session.offer_meal(edit self, shrimp: Shrimp) -> Text {
@@ -248,6 +263,7 @@ pub fn Session.respond(edit self, line: Str) -> Text {
     :yes if diner is some(shrimp) => @play(:eat(shrimp))
     :no if diner is some(shrimp) => "{shrimp.label} leaves it. Your order?"
     :yes | :no => "There's no question to answer. To be offered a meal, try \"pip eat\"."
+    :undo => @undo()
     :inspect(shrimp) => advice.about_shrimp(@game.board, shrimp)
     :route(shrimp, to) => advice.route(@game.board, @game.turns_left, shrimp, to)
     :plan => advice.plan(@game)

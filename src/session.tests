@@ -94,6 +94,47 @@ test "a question, a typo or a refused order changes nothing" {
   expect session == tempted()
 }
 
+test "undo is refused after the player's meal, and changes nothing" {
+  var session = tempted()
+  for line in ["pip b", "pip a", "pip eat", "yes"] { _ = session.respond(line) }
+  fed = session
+  for _ in 0..2 {
+    expect session.respond("undo")
+      == "That order can't be taken back: Pip has eaten, and can never shrink."
+    expect session == fed
+  }
+}
+
+test "undo is refused if the computer answered with a meal, but not after the next order" {
+  var session = start(7, :normal).0
+  expect session.respond("pip k").contains("Computer: XAN eats in G")
+  fed = session
+  expect session.respond("undo")
+    == "That order can't be taken back: XAN has eaten, and can never shrink."
+  expect session == fed
+
+  _ = session.respond("pass")
+  expect session.respond("undo").starts_with("Your last order is taken back.\n")
+  expect session.game == fed.game
+}
+
+test "a refused undo still calls the meal off" {
+  var session = tempted()
+  _ = session.respond("pip eat")
+  expect session.respond("undo") == "There's no order to take back."
+  expect session == tempted()
+}
+
+test "undo leaves no trace of a slip, at any level" {
+  // In these games, the computer doesn't answer with a meal.
+  (seed, level) = each((12, Level.easy), (12, Level.normal), (2, Level.hard))
+  opening = start(u32(seed), level).0
+  var session = copy opening
+  expect session.respond("pip g").starts_with("You: ")
+  _ = session.respond("undo")
+  expect session == opening
+}
+
 test "bait arrives in round 4" {
   var session = start(1, :easy).0
   for _ in 0..2 { expect not session.respond("pass").contains("feast") }
