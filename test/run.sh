@@ -13,6 +13,13 @@ yes "$(printf 'route pip o\nplan\nthreats\npass')" | "$PROGRAM" --seed 74 > out
 played='^(You|Computer|Round|The |[+|])'
 [ "$(grep -E "$played" out)" = "$(grep -E "$played" quiet)" ]
 
+# So does taking back an order in every round. With this seed, the computer never eats.
+yes pass | "$PROGRAM" --seed 29 > quiet
+{ yes "$(printf 'pass\nundo\nundo\npass')" | head -n 60; echo pass; } | "$PROGRAM" --seed 29 > out
+[ "$(grep -c '^Your last order is taken back' out)" = 15 ]
+[ "$(grep -c "^There's no order to take back" out)" = 15 ]
+[ "$(tail -n 20 out)" = "$(tail -n 20 quiet)" ]
+
 # Bytes that aren't text, and a 10 MB line, are only typos.
 { printf '\377\000\033[2J\n'; head -c 10000000 /dev/zero | tr '\0' p; printf '\nmap\r\n'; } > in
 "$PROGRAM" --seed 1 < in > out
