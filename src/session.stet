@@ -19,6 +19,10 @@ pub type Session {
 }
   claim @game.is_over() or @game.to_play() == :player
   claim if @diner is some(one) { is_legal(@game.board, :player, :eat(one)) }
+  claim if @earlier is some(was) {
+    was.to_play() == :player and @game.turns_left == max(was.turns_left - 2, 0)
+  }
+  claim if @earlier is some(was) { nobody_shrank(was.board, @game.board) }
   claim every pub method { @level == old @level }
   claim every pub method { nobody_shrank(old @game.board, @game.board) }
 
@@ -141,9 +145,9 @@ fn Session.play(edit self, action: Action) -> Text {
   proved require @diner is none
 
   claim if is_legal(old @game.board, :player, action) {
-    played_a_round(old @game, action, @game)
+    played_a_round(old @game, action, @game) and @earlier == old @game
   } else {
-    @game == old @game
+    @game == old @game and @earlier == old @earlier
   }
 
   claim if @game != old @game { result.ends_with(narration.situation(@game)) }
@@ -158,8 +162,14 @@ fn Session.play(edit self, action: Action) -> Text {
   news + narration.situation(@game)
 }
 
+spec fn nobody_grew(was: Board, now: Board) -> Bool {
+  every one: Shrimp { now.size_of(one) == was.size_of(one) }
+}
+
 // Goes back to where the player last used a turn, unless that would shrink a shrimp.
 fn Session.undo(edit self) -> Text {
+  proved require @diner is none
+
   was = @earlier else return "There's no order to take back."
   if Shrimp.all.first_where(one => @game.board.size_of(one) > was.board.size_of(one)) is some(fed) {
     return "That order can't be taken back: {fed.label} has eaten, and can never shrink."
@@ -195,16 +205,29 @@ pub fn Session.respond(edit self, line: Str) -> Text {
 
   claim before opponent.choose(_, used) { used == old @level }
 
-  // A legal order is carried out, and any other line costs nothing.
+  // A legal order is carried out, and is then the one to take back. An undo brings back the whole
+  // game as it was before that order, once, if nobody has grown. Any other line costs nothing.
   claim if commitment(line, old @diner) is some(action)
       and is_legal(old @game.board, :player, action) {
-    played_a_round(old @game, action, @game)
+    played_a_round(old @game, action, @game) and @earlier == old @game
+  } else if orders.parse(line) returns :undo
+      and old @earlier is some(was)
+      and nobody_grew(was.board, old @game.board) {
+    @game == was
+      and @earlier is none
+      and result == "Your last order is taken back.\n" + narration.situation(was)
   } else {
-    @game == old @game
+    @game == old @game and @earlier == old @earlier
+  }
+
+  claim if orders.parse(line) returns :undo and old @earlier is none {
+    result == "There's no order to take back."
   }
 
   // The computer's answer is always its own turn, with all that's proved of that.
-  claim if @game != old @game and old @game.turns_left > 1 { computer_turn called }
+  claim if @game != old @game and old @game.turns_left > 1 {
+    orders.parse(line) returns :undo or computer_turn called
+  }
 
   // Each round's reply ends with the position as it now is, so the last one gives the result.
   claim if @game != old @game { result.ends_with(narration.situation(@game)) }
