@@ -28,7 +28,7 @@ pub type Session {
 
 // Starts a game, in which the computer acts first. Also returns the opening text.
 pub fn start(seed: u32, level: Level) -> (Session, Text) {
-  claim result.0.level == level
+  claim result.0.level == level and result.0.earlier is none
   claim computer_turn called
   claim before opponent.choose(_, used) { used == level }
 
