@@ -306,9 +306,7 @@ pub fn Session.respond(edit self, line: Str) -> Text {
 // The program never calls this. It's here for its claim.
 pub fn an_undone_order_leaves_no_trace(session: Session, line: Str) -> Bool {
   // Only a second undo can tell them apart, since it goes back one order only.
-  claim if orders.parse(line) returns order and order != :undo { result } by {
-    cases orders.parse(line)
-  }
+  claim if orders.parse(line) returns order and order != :undo { result }
 
   claim if orders.parse(line) fails _ { result }
 
