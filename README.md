@@ -25,6 +25,7 @@ fits an opening marked (1) or (2), and will never leave B, C and D. You haven't 
 | `pip eat` | see which chambers the meal would put out of reach, and then answer `yes` or `no` |
 | `pip shove vex c` | swim up to a smaller rival, and shove it into C |
 | `pass` | do nothing this round |
+| `undo` | take back your last order and the computer's answer, unless either was a meal |
 | `pip`, `reach` | see what one shrimp, or each size, can reach. These don't take a turn |
 | `route pip d` | see the fewest swims that take a shrimp of either team to D, and whether that's too late |
 | `plan` | see how many turns each team needs to hold each chamber by swimming alone, and with which pair |
@@ -40,6 +41,20 @@ A name's first letter will do, as in `p g`. With `--seed 7`, try `pip k` and the
 
 If the grown shrimp would still fit the way to some chambers, but couldn't get there in time, the
 warning lists those too: "Of those, blocked by rivals or too far for the turns left: A G".
+
+## Taking back a slip
+
+`undo` goes back to where you last gave an order that used a turn. The computer's answer and any bait
+go with it, and what either team scouted since is unscouted again. Questions, mistypes and refused
+orders in between make no difference. Type it in full, since `u` means UMA.
+
+It goes back one order only, but once you've used another turn, you can take that one back. Your order
+in round 16 ends the game at once, so it's final.
+
+Growth can't be undone, so `undo` is refused if your order was a meal, or if the computer answered it
+with one. A refusal costs you nothing. With `--seed 7`, XAN answers `pip k` by eating:
+
+    That order can't be taken back: XAN has eaten, and can never shrink.
 
 ## Counting turns
 
@@ -75,14 +90,24 @@ The proofs start from an order that has been read, and are about turns that fini
 
 **Doors and sizes**
 - No shrimp of either team swims or is shoved through an opening smaller than itself.
-- No shrimp ever shrinks, and one only grows when its own team tells it to eat.
-- A shrimp can only be moved against its team's will by a larger rival in its chamber.
+- No shrimp ever shrinks, even by `undo`, and one only grows when its own team tells it to eat.
+- In a turn, a shrimp can only be moved against its team's will by a larger rival in its chamber.
 
 **Orders**
 - Both teams play by the same rules. Every legal swim, shove or confirmed meal is accepted, and
   changes just the shrimp and the food that it should.
-- Any other line leaves the game as it was, and doesn't use up the turn. That covers a refused order,
-  a question, and a line that can't be read. No order but `quit` stops a game early.
+- Any other line but `undo` leaves the game as it was, and doesn't use up the turn. That covers a
+  refused order, a question, and a line that can't be read. No order but `quit` stops a game early.
+
+**Taking back**
+- `undo` is carried out just when there's an order to take back and no shrimp has grown since. It
+  brings back the whole game as it was before your last order that used a turn, with the round, the
+  food and what each team had scouted, and shows that position. There's then no order to take back
+  until you use another turn.
+- After that, any line but another `undo` gets the same reply, and leads to the same game, as if you
+  had never given the order.
+- A refused `undo` changes neither the game nor which order is the one to take back. Its line about a
+  meal is only tested.
 
 **Meals**
 - One of your shrimp only grows straight after a reply that warned you about that meal.
@@ -109,8 +134,9 @@ The proofs start from an order that has been read, and are about turns that fini
 
 **Scouting and the computer**
 - Until the end, a team knows the worths of H and of the chambers that its shrimp have had in sight,
-  and no others. The map, the list of who holds what and the plan depend only on what you know, and no
-  other reply reads the worths, apart from the computer's report of its turn. Its words are only tested.
+  leaving out turns that were taken back, and no others. The map, the list of who holds what and the
+  plan depend only on what you know, and no other reply reads the worths, apart from the computer's
+  report of its turn. Its words are only tested.
 - Worths that the computer hasn't scouted make no difference to its action or its bait.
 - Its action is legal, and its search is given the game's level on every turn. How well it chooses,
   and how far each level looks ahead, are only tested.
@@ -129,7 +155,8 @@ The proofs start from an order that has been read, and are about turns that fini
 
 The rules for swimming, eating, shoving and holding are also compared with a plain model, on generated
 sponges. So are the answers to `route`, `plan` and `threats`, and the warning's line on rivals and
-turns. That an opening only joins two neighbors is checked each time that one is made.
+turns. Random games that use `undo` are compared with replays that leave out the orders taken back.
+That an opening only joins two neighbors is checked each time that one is made.
 
 ## The code
 
