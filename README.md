@@ -86,43 +86,45 @@ isn't larger yet. A shrimp that no rival acting alone could shove in time is lef
 
 ## What's proved
 
-The proofs start from an order that has been read, and are about turns that finish without a crash.
+The proofs don't cover reading what you type, printing the reply, or crashes. Those are only tested.
 
 **Doors and sizes**
 - No shrimp of either team swims or is shoved through an opening smaller than itself.
 - No shrimp ever shrinks, even by `undo`, and one only grows when its own team tells it to eat.
-- In a turn, a shrimp can only be moved against its team's will by a larger rival in its chamber.
+- Only a larger rival can shove a shrimp. It has to get to that shrimp's chamber, which it may do in
+  the same turn.
 
 **Orders**
-- Both teams play by the same rules. Every legal swim, shove or confirmed meal is accepted, and
-  changes just the shrimp and the food that it should.
+- Both teams play by the same rules. Every legal swim, shove, pass or confirmed meal is accepted,
+  and changes just the shrimp and the food that it should.
 - Any other line but `undo` leaves the game as it was, and doesn't use up the turn. That covers a
   refused order, a question, and a line that can't be read. No order but `quit` stops a game early.
 
 **Taking back**
-- `undo` is carried out just when there's an order to take back and no shrimp has grown since. It
-  brings back the whole game as it was before your last order that used a turn, with the round, the
-  food and what each team had scouted, and shows that position. There's then no order to take back
-  until you use another turn.
-- After that, any line but another `undo` gets the same reply, and leads to the same game, as if you
-  had never given the order.
-- A refused `undo` changes neither the game nor which order is the one to take back. Its line about a
-  meal is only tested.
+- `undo` works just when there's an order to take back, and neither that order nor the computer's
+  answer was a meal.
+- It brings back and shows the whole game as it was before your last order that used a turn, with the
+  round, the food and what each team had scouted.
+- The game then goes on as if you had never given that order, with two exceptions. There's no order
+  to take back until you use another turn, and a meal that the order called off has to be asked for
+  again before you can say `yes`.
+- A refused `undo` changes neither the game nor which order is the one to take back, though it calls
+  off a meal that's waiting. The words that refuse to take back a meal are only tested.
 
 **Meals**
 - One of your shrimp only grows straight after a reply that warned you about that meal.
-- The letters after "Put out of reach" are exactly the chambers that the shrimp has a route to before
-  the meal, and none to after it. The warning's next lines, on what's still in reach and what's
-  blocked or too far, are only tested.
+- The letters after "Put out of reach" are exactly the chambers that the shrimp fits a way to now, and
+  would be too big to get to after the meal. That counts openings alone, and not rivals or the turns
+  left. The warning's next lines, on what's still in reach and what's blocked or too far, are only
+  tested.
 - A `yes` to the warning always grows the shrimp, and to the size that the warning gave.
 
 **Counting turns**
 - If the others stay still, every swim of a route is legal, it ends in the chamber that you asked for,
   and there's no shorter one. `route` finds one whenever there is one, and gives its length. That its
   stops are printed in order, how ties are broken, "too late" and the other answers are only tested.
-- If the computer shoves one of your shrimp straight after you pass, `threats` has a line for the
-  position before that pass which names that shrimp and gives it 1 turn. Longer counts, and the rest
-  of each line, are only tested.
+- If you ask for `threats` and then pass, the computer's answer can only shove a shrimp that was
+  listed with 1 turn. Longer counts, and the rest of each line, are only tested.
 - `route`, `plan` and `threats` never use a turn, and no worth that you haven't scouted makes any
   difference to them. The plan's pairs, numbers and order are only tested.
 
@@ -133,15 +135,16 @@ The proofs start from an order that has been read, and are about turns that fini
   The line that lists who holds what is only tested.
 
 **Scouting and the computer**
-- Until the end, a team knows the worths of H and of the chambers that its shrimp have had in sight,
-  leaving out turns that were taken back, and no others. The map, the list of who holds what and the
-  plan depend only on what you know, and no other reply reads the worths, apart from the computer's
-  report of its turn. Its words are only tested.
+- A team has scouted just H, the chambers that its shrimp have stopped in, and those one opening away
+  from where a shrimp of size 1 has stopped. Turns that were taken back don't count.
+- Until the game ends, no reply shows a worth that you haven't scouted. The proof leaves out the
+  lines that report the computer's action and its bait, whose words are only tested.
 - Worths that the computer hasn't scouted make no difference to its action or its bait.
-- Its action is legal, and its search is given the game's level on every turn. How well it chooses,
-  and how far each level looks ahead, are only tested.
-- One feast drops in each of rounds 4, 8 and 12 if there's a chamber that NOTES.md allows it in, and
-  none at any other time. Which of several such chambers gets it is only tested.
+- Its action is always legal, and is chosen at the level that the game began with. How well it
+  chooses, and how far each level looks ahead, are only tested.
+- A feast drops only in rounds 4, 8 and 12, and one drops in each if a chamber suits. That's a chamber
+  with one of your shrimp, no rival and no food, where the feast would cut that shrimp off from a
+  chamber that the computer thinks is at least as rich. Which of several gets it is only tested.
 
 ## What's only tested
 
