@@ -33,3 +33,33 @@ Games are at the normal level unless it says otherwise.
 4. **`undo` makes scouting free.** With `--seed 12`, `pip b` shows that B is 3pt and C is 5pt. After
    `undo` both are `?` again, but the player knows them, and can repeat that for other chambers. It
    follows from the ticket, and the computer has no such help. Is that wanted?
+
+## 2027-01-09, at c9ae89a: no bug found
+
+This looked where the review above didn't: the other replies' words, how the computer plays, the deal,
+and a real terminal.
+
+**Tried**
+- Played 1,248 games through the built program (600 easy, 600 normal, 48 hard), as a player who only
+  passes, eats all it can, crowds into H, or plays for points. Many reached size 5, and the player
+  shoved 857 times. Beside a separate model, every `You:` and `Computer:` line was right, and no shrimp
+  ever got to a chamber that its meal's warning had put out of reach.
+- In the 936 of those where the player acts, it checked `reach`, the answer for all ten shrimp in every
+  round, and that the reason given for each of about 486,000 refused orders was true.
+- The computer beat the passing player every time. At normal and hard, its last action was always a
+  best one for what it had scouted. Its slowest answer took about 3 s.
+- From 4,800 positions, asked for `threats` and then only passed, until the next bait. No shrimp's first
+  shove came sooner than `threats` had said.
+- Checked the deal's symmetry, crumbs and reach on the lowest and highest 5,000 seeds.
+- Replayed 306 games without `undo` on the program from before that ticket (58c3152). The output was
+  the same.
+- On a terminal, tried Ctrl-D in mid-line and at a meal's question, an interrupt, stopping and resuming,
+  a resize signal, backspace, an arrow key and non-blocking input. Also tried about 40 odd wordings of
+  orders, odd forms of the options, and a folder as input. None gave a wrong answer.
+
+**For the owner to decide.** The four points above still stand, and there's one more.
+
+5. **`pip e`, meant as `pip eat`, is a swim to E.** Names shorten to a letter, and so do `yes` and `no`,
+   so a player could expect `eat` to. With `--seed 6`, after `pip c`, Pip could eat C's crumb. `pip e`
+   swims to E with no question, XAN eats that crumb, and `undo` is refused. That's what `help` says
+   the order means. Should it add that `eat` has to be typed in full?
