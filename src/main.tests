@@ -146,6 +146,35 @@ test "plan leaves out the chambers that nobody could hold in time" with scenario
   })
 }
 
+const plan_heading = "Turns to hold each chamber by swimming alone, if the other team stays still:"
+
+test "plan says that it counts swims, when a shove would win a chamber" with scenarios {
+  with_game(() => {
+    orders = "pip g\nroo h\nqiu h\nroo g\ntam i\nroo eat\nyes\n"
+    lines = answers(470, orders, ["plan", "roo shove uma g"])
+    expect lines[..2] == [plan_heading, "  H 7pt: you can't, computer 0 (UMA VEX)"]
+    expect lines.has("You hold H (7pt). The computer holds J (1pt).")
+  })
+}
+
+test "plan says that it counts swims, when a shove would lose a chamber" with scenarios {
+  with_game(() => {
+    lines = answers(264, "sal h\nroo h\nqiu c\npip c\ntam i\nqiu eat\nyes\nqiu g\n", ["plan"])
+    expect (lines[0], lines[1..].size) == (plan_heading, 15)
+    expect lines[4] == "  G 5pt: you 0 (Qiu Roo), computer can't"
+  })
+}
+
+test "plan says that it counts swims, when only a shove would break a tie" with scenarios {
+  with_game(() => {
+    orders = "roo h\ntam h\npip m\nsal m\nqiu eat\nyes\npip eat\nyes\npip shove xan g\n"
+    lines = answers(11, orders, ["plan"])
+    expect (lines[0], lines[1..].size) == (plan_heading, 14)
+    expect lines[1] == "  A 6pt: you 2 (Qiu Roo), computer 2 (VEX WUB)"
+    expect not lines.any(line => line.starts_with("  H "))
+  })
+}
+
 test "threats names the rival that could shove soonest, if that's in time" with scenarios {
   with_game(() => {
     expect answers(7, "", ["threats"])
