@@ -19,6 +19,7 @@
 10. `route`, `plan` and `threats` never use a turn, or give away a worth that I haven't scouted.
 11. After an order is taken back, the game goes on just as if I had never given it.
 12. An `undo` that's refused costs me nothing.
+13. `plan` never gives its counts without saying that they're by swimming alone.
 
 ## Other rules
 - Every opening is known from the start. What's hidden, and has to be scouted, is each chamber's worth.

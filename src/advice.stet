@@ -144,6 +144,9 @@ fn plan_line(view: View, chamber: Chamber) -> Text? {
 
 // Says how soon each team could hold each chamber.
 pub fn plan(game: Game) -> Text {
+  // A shove or a meal may beat these counts, so they never come without saying what's counted.
+  claim result.contains("by swimming alone")
+
   view = game.view(:player)
 
   // The sort is stable, so ties go by letter. A chamber that hasn't been scouted comes last.

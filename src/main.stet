@@ -5,6 +5,7 @@ import ./advice
 import ./game { Game }
 import ./narration
 import ./opponent { Level }
+import ./pairs
 import ./session
 
 // A squad skirmish inside a glass sponge. Type "help" or "rules" as you play.
@@ -23,6 +24,9 @@ claim never uses Game.drop_bait except [session.computer_turn]
 // Each function that's let off has a proof of its own that it can't peek.
 claim never uses Game.view except [narration.situation, advice.plan, session.computer_turn]
 claim never uses Game.score except [narration.situation]
+
+// No other reply can give the turns to hold a chamber, and so leave out that they're only swims.
+claim never uses pairs.quickest except [advice.plan]
 
 fn play(seed: u32, level: Level) {
   claim before opponent.choose(_, used) { used == level }
