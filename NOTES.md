@@ -51,7 +51,8 @@
   The pair must outweigh any rival pair that's there now. Of equally quick pairs, the heavier is named,
   and then the alphabetically first. A pair's two names go alphabetically.
 - `plan` lists known worths first, highest first, and then the `?` chambers. Ties go by letter. It
-  leaves out a chamber that neither team could hold in time, and says `none` if that's all of them.
+  leaves out a chamber that neither team could hold in time by swimming alone. If that's all of them,
+  it says `none` under its usual heading.
 - In `threats`, a rival acts alone. It may swim and eat, but doesn't shove any other shrimp out of its
   way. The count includes the shove's turn, and has to be in time. Ties go to the alphabetically first
   rival. A shrimp that fits no opening can't be shoved.

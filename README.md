@@ -67,11 +67,12 @@ it says whether the shrimp is too big, or larger rivals block it.
 
     XAN gets to L in 2 turns: H L.
 
-`plan` has a line for each chamber that either team could hold in time, with the richest known ones
-first. A team's number is its quickest pair's two routes added together, and that pair has to outweigh
-any rival pair that's there now.
+`plan` has a line for each chamber that either team could hold in time by swimming alone, with the
+richest known ones first. A team's number is its quickest pair's two routes added together, and that
+pair has to outweigh any rival pair that's there now. It counts only swims, so a shove or a meal may
+do better, for either team. That goes for a "can't" too, and for a chamber that's left out.
 
-    Turns to hold each chamber, if the other team stays still:
+    Turns to hold each chamber by swimming alone, if the other team stays still:
       H 7pt: you 2 (Pip Qiu), computer 2 (UMA XAN)
       K 6pt: you 1 (Pip Qiu), computer 4 (UMA VEX)
       L 4pt: you 2 (Pip Qiu), computer 4 (UMA XAN)
@@ -126,7 +127,9 @@ The proofs don't cover reading what you type, printing the reply, or crashes. Th
 - If you ask for `threats` and then pass, the computer's answer can only shove a shrimp that was
   listed with 1 turn. Longer counts, and the rest of each line, are only tested.
 - `route`, `plan` and `threats` never use a turn, and no worth that you haven't scouted makes any
-  difference to them. The plan's pairs, numbers and order are only tested.
+  difference to them.
+- Every answer to `plan` says "by swimming alone". The rest of its heading, and its pairs, numbers and
+  order, are only tested.
 
 **Scoring**
 - A team holds a chamber just when it has a pair there that outweighs every rival pair there.

@@ -153,7 +153,7 @@ pub fn plan(game: Game) -> Text {
   richest_first = Chamber.all.sorted_by(chamber => -(view.worths[Int(chamber)] else 0))
   lines = richest_first.filter_map(chamber => plan_line(view, chamber))
   listed = if lines.is_empty() { "none" } else { lines.join("\n  ") }
-  "Turns to hold each chamber, if the other team stays still:\n  {listed}"
+  "Turns to hold each chamber by swimming alone, if the other team stays still:\n  {listed}"
 }
 
 // A worth that the player hasn't scouted makes no difference to the plan, or to its order.

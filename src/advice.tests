@@ -151,7 +151,7 @@ test "the plan gives known worths first, highest first, and otherwise goes by le
 }
 
 expect plan(Game(board_with([]), [4; 15]))
-  == "Turns to hold each chamber, if the other team stays still:\n  none"
+  == "Turns to hold each chamber by swimming alone, if the other team stays still:\n  none"
 
 test "a threat is by eating just when the rival isn't larger yet, and each size has its own line" {
   // VEX is larger than Pip and Sal already, though it has to eat before it can stop beside Qiu.

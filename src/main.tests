@@ -118,11 +118,13 @@ test "a meal's warning marks what's in reach but blocked, or too far" with scena
   })
 }
 
+const plan_heading = "Turns to hold each chamber by swimming alone, if the other team stays still:"
+
 test "plan names each team's quickest pair, and calls off a waiting meal" with scenarios {
   with_game(() => {
     lines = answers(7, "pip k\npip eat\n", ["plan", "yes"])
     expect lines[..7] == [
-      "Turns to hold each chamber, if the other team stays still:",
+      plan_heading,
       "  H 7pt: you 2 (Pip Qiu), computer 2 (UMA XAN)",
       "  K 6pt: you 1 (Pip Qiu), computer 4 (UMA VEX)",
       "  L 4pt: you 2 (Pip Qiu), computer 4 (UMA XAN)",
@@ -138,15 +140,13 @@ test "plan names each team's quickest pair, and calls off a waiting meal" with s
 test "plan leaves out the chambers that nobody could hold in time" with scenarios {
   with_game(() => {
     expect answers(74, idle_until(16), ["plan"]) == [
-      "Turns to hold each chamber, if the other team stays still:",
+      plan_heading,
       "  H 7pt: you can't, computer 0 (UMA WUB)",
       "  F 1pt: you 0 (Pip Qiu), computer can't",
       "  L ?: you can't, computer 0 (VEX ZED)",
     ]
   })
 }
-
-const plan_heading = "Turns to hold each chamber by swimming alone, if the other team stays still:"
 
 test "plan says that it counts swims, when a shove would win a chamber" with scenarios {
   with_game(() => {
@@ -258,7 +258,7 @@ test "undo goes back one order only, and works again after another turn" with sc
 test "undo looks past questions, typos and refusals, and calls off a waiting meal" with scenarios {
   with_game(() => {
     lines = answers(12, "pip b\n", ["plan", "pip z", "qiu eat", "pip eat"])
-    expect lines[0] == "Turns to hold each chamber, if the other team stays still:"
+    expect lines[0] == plan_heading
     expect lines[16..] == [
       "There's no such chamber. They go from A to O.",
       "There's nothing to eat in F.",

@@ -19,6 +19,7 @@ pub const help = """
     reach              what each size can reach
     route pip d        the fewest swims that take Pip, or any shrimp, to D
     plan               how soon each team could hold each chamber, and with whom
+                       It counts only swims, so a shove or a meal may do better
     threats            which lone rival could soonest shove each of your shrimp
     undo               take back your last turn and the computer's answer, but
                        only one, and not if either was a meal. Type it in full
