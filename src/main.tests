@@ -318,3 +318,12 @@ test "undo works in the last round, but not after its order" with scenarios {
     expect ending.last() == "The game is over. The computer wins, 13 to 1."
   })
 }
+
+test "pip e is a swim, even beside a crumb, and the computer's meal makes it final" with scenarios {
+  with_game(() => {
+    expect answers(6, "pip c\n", ["pip e"])[..2]
+      == ["You: Pip swims from C to E.", "Computer: XAN eats in C, and grows to size 2."]
+    expect answers(6, "pip c\npip e\n", ["undo"])
+      == ["That order can't be taken back: XAN has eaten, and can never shrink."]
+  })
+}

@@ -5,3 +5,11 @@ test "help says that plan counts only swims" {
       + "\n  threats "
   )
 }
+
+test "help says to type eat in full" {
+  expect help.contains(
+    "\n  pip eat            see what the meal would cost Pip, then say yes or no"
+      + "\n                     Type \"eat\" in full, since \"pip e\" swims to E"
+      + "\n  pip shove "
+  )
+}
