@@ -32,7 +32,8 @@ fits an opening marked (1) or (2), and will never leave B, C and D. You haven't 
 | `threats` | see which rival, acting alone, could soonest shove each of your shrimp. It may eat on the way |
 | `map`, `rules`, `help`, `quit` | see the sponge again, read the rules or the orders, or leave |
 
-A name's first letter will do, as in `p g`. With `--seed 7`, try `pip k` and then `pip eat`:
+A name's first letter will do, as in `p g`, but type `eat` in full, since `pip e` swims to E.
+With `--seed 7`, try `pip k` and then `pip eat`:
 
     Pip would grow from size 1 to 2, and can never shrink.
       Put out of reach: A B C D E F G H I J L M N O
@@ -154,6 +155,8 @@ The proofs don't cover reading what you type, printing the reply, or crashes. Th
 - Reading the options and the words of an order, and printing each reply.
 - That the computer acts first, and that there are 16 rounds, numbered from 1.
 - The deal: both teams get the same openings, food and points to find, and a seed repeats its game.
+- That `help` warns of each of its orders that would spend your turn on something else, if you cut one
+  of its words short.
 - The picture, the answers to `pip` and `reach`, and the words for actions and refusals.
 - The computer considers every legal action, and chooses as well as a plain search of 1, 2 or 4
   actions would. How it rates a position is tested on a few examples.

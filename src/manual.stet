@@ -12,6 +12,7 @@ pub const help = """
   Each of these takes your turn. A name's first letter will do.
     pip g              Pip swims to chamber G
     pip eat            see what the meal would cost Pip, then say yes or no
+                       Type "eat" in full, since "pip e" swims to E
     pip shove vex c    Pip swims up to VEX, and shoves it into chamber C
     pass               do nothing
   These are free.
