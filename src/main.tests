@@ -327,3 +327,11 @@ test "pip e is a swim, even beside a crumb, and the computer's meal makes it fin
       == ["That order can't be taken back: XAN has eaten, and can never shrink."]
   })
 }
+
+test "the computer can eat its own bait" with scenarios {
+  with_game(() => {
+    orders = "qiu a\nqiu eat\nyes\npass\npass\n"
+    expect cell(map_after(1163, orders), "F").contains("feast")
+    expect answers(1163, orders, ["pass"])[1] == "Computer: WUB eats in F, and grows to size 3."
+  })
+}

@@ -57,3 +57,11 @@ test "help warns of every order that would spend the turn on something else if i
     }
   }
 }
+
+test "the rules say that either team can eat bait" {
+  expect rules.contains(
+    "\nBAIT    Now and then the computer drops a feast where it would cost you most."
+      + "\n        Either team can eat it."
+      + "\nSCORE "
+  )
+}
