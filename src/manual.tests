@@ -16,19 +16,24 @@ test "help says to type eat in full" {
   )
 }
 
-// Returns each order that help shows, along with all the lines of its entry.
-fn orders_in_help() -> List<(Text, Text)> {
-  var entries = List<Text>()
-  for line in help.lines() {
+// Splits a page into its entries. A line that's indented by more than two spaces continues one.
+fn entries(page: Str) -> List<Text> {
+  var found = List<Text>()
+  for line in page.lines() {
     if line.starts_with("   ") {
-      entries[entries.size - 1] += "\n{line}"
-    } else if line.starts_with("  ") {
-      entries.push(line.trim())
+      found[found.size - 1] += " {line.trim()}"
+    } else {
+      found.push(line)
     }
   }
 
-  entries.flat_map(entry => {
-    entry.cut_text("  ").0.split(',').map(order => ("{order.trim()}", "{entry}"))
+  found
+}
+
+// Returns each order that help shows, along with its entry.
+fn orders_in_help() -> List<(Text, Text)> {
+  entries(help).filter(entry => entry.starts_with("  ")).flat_map(entry => {
+    entry.trim().cut_text("  ").0.split(',').map(order => ("{order.trim()}", "{entry}"))
   })
 }
 
@@ -64,4 +69,13 @@ test "the rules say that either team can eat bait" {
       + "\n        Either team can eat it."
       + "\nSCORE "
   )
+}
+
+// The ways in which a rule says that it holds for the computer's team as well as the player's.
+const two_sided = ["either team", "both teams", " too.", "and then you do"]
+
+// Both teams play by the same rules, so none may sound as if it's only for the player.
+test "a rule that speaks to the player says that it holds for the computer too" {
+  rule = each(entries(rules)).lower_ascii()
+  if rule.contains(" you") { expect two_sided.any(phrase => rule.contains(phrase)) }
 }
