@@ -25,8 +25,8 @@
 - Every opening is known from the start. What's hidden, and has to be scouted, is each chamber's worth.
 - "Out of reach" means that no route of wide enough openings remains. It doesn't count rivals or turns.
 - If both teams have a pair in a chamber, the heavier pair scores it, and nobody does if they tie.
-- The computer is both opponent and referee. It plays the other team, drops bait for yours, and shows
-  you its map of what each size can reach.
+- The computer is both opponent and referee. It plays the other team, drops bait that either team can
+  eat, and shows you its map of what each size can reach.
 - A sponge's openings and crumbs look the same from both homes, F and J. Size 1 can reach every
   chamber, and size 2 can get from home to H, but not to every chamber.
 - H is always worth 7, which both teams know, and a home is worth 1. The other six chambers on each

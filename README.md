@@ -19,6 +19,9 @@ to that shrimp for good. After 16 rounds, each chamber scores for the team with 
 That's the top row of a sponge. Roo took the computer's bait and grew to size 3, so it no longer
 fits an opening marked (1) or (2), and will never leave B, C and D. You haven't scouted E yet.
 
+Bait is a feast that the computer drops where it would cost you most. Either team can eat it, so if
+you leave it, one of the computer's shrimp may swim over and grow on it.
+
 | Type | To |
 |-|-|
 | `pip g` | swim to G. Small shrimp swim further, and those of size 1 scout the chambers next door |
@@ -156,7 +159,7 @@ The proofs don't cover reading what you type, printing the reply, or crashes. Th
 - That the computer acts first, and that there are 16 rounds, numbered from 1.
 - The deal: both teams get the same openings, food and points to find, and a seed repeats its game.
 - That `help` warns of each of its orders that would spend your turn on something else, if you cut one
-  of its words short.
+  of its words short, and that no entry in `rules` is worded as if it were only for your team.
 - The picture, the answers to `pip` and `reach`, and the words for actions and refusals.
 - The computer considers every legal action, and chooses as well as a plain search of 1, 2 or 4
   actions would. How it rates a position is tested on a few examples.

@@ -39,6 +39,7 @@ pub const rules = """
   SCOUT   A chamber's worth is "?" until one of your shrimp stops there, or one
           of size 1 stops an opening away. The computer has to scout too.
   BAIT    Now and then the computer drops a feast where it would cost you most.
+          Either team can eat it.
   SCORE   Only the end counts. Two teammates in a chamber hold it, and score its
           worth. If both teams have a pair there, each adds up its two largest
           sizes, and the heavier pair holds it. If they tie, nobody does.
