@@ -1,10 +1,7 @@
 # Notes
 
 ## Open questions
-- Should `undo` be able to take back a meal? The ticket makes no exception for one, but that would
-  shrink a shrimp, and both rule 2 and SPEC.md say that growth can't be undone. So `undo` is refused if
-  your order was a meal, or if the computer answered it with one. The second can make a slip final
-  through no choice of yours: with `--seed 7`, XAN answers `pip k` by eating.
+None.
 
 ## Rules that must always hold
 1. No shrimp swims or is shoved through an opening smaller than itself.
@@ -64,6 +61,7 @@
 - `undo` takes back your last order that used a turn, the computer's answer, any bait that it dropped,
   and what both teams scouted since. It goes back one order only, so there's none to take back in
   round 1, or until you've used another turn. Nothing can be taken back once the game is over.
-- If a shrimp of either team has grown since that order, `undo` is refused with a line that names it,
-  or names yours if both teams ate. It's refused in the same words until you use another turn.
+- A meal by either team is final. If a shrimp has grown since that order, `undo` is refused with a line
+  that names it, or names yours if both teams ate. It's refused in the same words until you use another
+  turn.
 - `undo` has to be typed in full. Even when it's refused, it calls off a meal that's waiting.

@@ -55,8 +55,13 @@ orders in between make no difference. Type it in full, since `u` means UMA.
 It goes back one order only, but once you've used another turn, you can take that one back. Your order
 in round 16 ends the game at once, so it's final.
 
-Growth can't be undone, so `undo` is refused if your order was a meal, or if the computer answered it
-with one. A refusal costs you nothing. With `--seed 7`, XAN answers `pip k` by eating:
+You may use `undo` to scout: swim somewhere, see a worth, take the order back and remember it. With
+`--seed 12`, `pip b` shows that C is worth 5, and after `undo` the map has a `?` there again. The
+computer has no such help. It can't take back a turn, and it forgets what it saw in one that you undo.
+
+No shrimp ever shrinks, so a meal by either team is final. `undo` is refused if your order was a meal,
+or if the computer answered it with one. A refusal costs you nothing. With `--seed 7`, XAN answers
+`pip k` by eating:
 
     That order can't be taken back: XAN has eaten, and can never shrink.
 
