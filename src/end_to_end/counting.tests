@@ -99,3 +99,12 @@ test "threats names the rival that could shove soonest, if that's in time" with 
       == ["No rival acting alone can shove your shrimp in time."]
   })
 }
+
+test "a threat depends on which crumbs the rival has eaten, as well as its place and size"
+    with scenarios {
+  with_game(() => {
+    orders = "pass\nroo c\nroo eat\nyes\npass\ntam eat\nyes\n"
+    expect answers(137, orders, ["threats"])
+      == ["Pip Qiu Sal in F: VEX can shove in 6 turns, by eating."]
+  })
+}
