@@ -8,15 +8,7 @@ import ./routes
 import ./shrimp { Shrimp, Team }
 import ./sponge { Chamber, Sponge, sizes }
 import ./threats
-
-fn letters(chambers: [Chamber]) -> Text {
-  // A chamber's letter is written if it's in the list, and not otherwise.
-  claim every chamber: Chamber {
-    result.bytes.has(u8('A' + Int(chamber))) == chambers.has(chamber)
-  }
-
-  if chambers.is_empty() { "none" } else { chambers.map(chamber => chamber.letter()).join(" ") }
-}
+import ./wording { known_worth, letters }
 
 // Returns the chambers that eating now would put out of a shrimp's reach.
 fn cost_of_meal(board: Board, shrimp: Shrimp) -> List<Chamber> {
@@ -138,7 +130,7 @@ fn plan_line(view: View, chamber: Chamber) -> Text? {
   theirs = pairs.quickest(view.board, turns_for(:computer, view.turns_left), :computer, chamber)
   if yours is none and theirs is none { return none }
 
-  worth = narration.known_worth(view, chamber)
+  worth = known_worth(view, chamber)
   "{chamber.letter()} {worth}: you {pair_or_cannot(yours)}, computer {pair_or_cannot(theirs)}"
 }
 

@@ -5,6 +5,7 @@ import ./picture
 import ./scoring
 import ./shrimp { Shrimp, Team, speed }
 import ./sponge { Chamber }
+import ./wording { known_worth }
 
 fn with_size(board: Board, shrimp: Shrimp) -> Text {
   "{shrimp.label} (size {board.size_of(shrimp)})"
@@ -50,10 +51,6 @@ pub fn explain(board: Board, refusal: Refusal) -> Text {
       "There's no opening from {place} to {to.letter()} that {with_size(board, victim)} fits."
     }
   }
-}
-
-pub fn known_worth(view: View, chamber: Chamber) -> Text {
-  view.worths[Int(chamber)].map(points => "{points}pt") else "?"
 }
 
 // Lists the chambers that a team holds, with their worths as far as the view knows them.

@@ -2,8 +2,10 @@
 import ./game { View }
 import ./shrimp { Shrimp }
 import ./sponge { Chamber, Sponge, columns }
+import ./wording { known_worth }
 
 const cell_width = 12
+const worth_width = 3
 const shrimp_per_line = 2
 const least_height = 3
 const door_line = 1
@@ -11,7 +13,7 @@ const solid_floor = "--------------+"
 
 // Returns a heading, and then the shrimp that are in the chamber.
 fn cell(view: View, chamber: Chamber) -> List<Text> {
-  worth = if view.worths[Int(chamber)] is some(points) { "{points}pt" } else { "?  " }
+  worth = known_worth(view, chamber).pad_end(worth_width)
   food = view.board.food_in(chamber)?.name else ""
   present = Shrimp.all.filter(one => view.board.chamber_of(one) == chamber)
   labels = present.map(one => "{one.label}:{view.board.size_of(one)}")
