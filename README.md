@@ -179,5 +179,5 @@ That an opening only joins two neighbors is checked each time that one is made.
 
 In src/, the rules are in sponge, shrimp, reach, board, scoring and game, and layout deals a sponge.
 The computer is atlas, outlook, opponent and bait. Turns are counted by routes, pairs and threats.
-The conversation is session, which reads with orders, and answers with picture, advice, narration and
-manual, which share wording. Only main reads or prints.
+The conversation is session, which reads with orders, and answers with picture, narration,
+manual and the modules in advice/, which share wording. Only main reads or prints.

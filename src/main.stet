@@ -1,7 +1,7 @@
 // Too Big for the Door. This is the only module that reads or prints.
 import cli
 import io
-import ./advice
+import ./advice/plan_report { plan_report }
 import ./game { Game }
 import ./narration
 import ./opponent { Level }
@@ -22,11 +22,11 @@ claim never uses Game.drop_bait except [session.computer_turn]
 
 // Only these two methods give out a game's worths, so no other reply can give away a hidden one.
 // Each function that's let off has a proof of its own that it can't peek.
-claim never uses Game.view except [narration.situation, advice.plan, session.computer_turn]
+claim never uses Game.view except [narration.situation, plan_report, session.computer_turn]
 claim never uses Game.score except [narration.situation]
 
 // No other reply can give the turns to hold a chamber, and so leave out that they're only swims.
-claim never uses pairs.quickest except [advice.plan]
+claim never uses pairs.quickest except [plan_report]
 
 fn play(seed: u32, level: Level) {
   claim before opponent.choose(_, used) { used == level }

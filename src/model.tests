@@ -1,7 +1,10 @@
 // Compares the board, the scoring and the counts of turns with a plain model of the rules, as the
 // manual and NOTES.md word them.
 import sim
-import ./advice
+import ./advice/meal_warning { meal_warning }
+import ./advice/plan_report { plan_report }
+import ./advice/route_report { route_report }
+import ./advice/threat_report { threat_report }
 import ./board { Action, Board, Food }
 import ./fixtures { Walls }
 import ./game { Game }
@@ -191,7 +194,7 @@ test "route agrees with the model" (walls: Walls, shrimp: Shrimp) {
       "{names[who]} (size {model.sizes[who]}) is too big for every way to {letter(to)}."
     }
 
-    expect advice.route(board, turns_left, shrimp, Chamber.all[to]) == expected
+    expect route_report(board, turns_left, shrimp, Chamber.all[to]) == expected
   }
 }
 
@@ -205,7 +208,7 @@ test "the warning's line on rivals and turns agrees with the model" (walls: Wall
   missed = model.reach(who).filter(to => not routes.has(to) or 1 + routes[to].size > turns[0])
   listed = missed.map(to => letter(to)).join(" ")
   line = "  Of those, blocked by rivals or too far for the turns left: {listed}\n"
-  expect advice.meal_warning(board, turns_left, Shrimp.all[who]).lines()[3..].join("\n")
+  expect meal_warning(board, turns_left, Shrimp.all[who]).lines()[3..].join("\n")
     == "{if missed.is_empty() { "" } else { line }}Eat? (yes or no)"
 }
 
@@ -249,7 +252,7 @@ test "plan agrees with the model" (walls: Walls, worths: Worths) {
   }
 
   if lines.is_empty() { lines.push("  none") }
-  expect advice.plan(game).lines()[1..].join("\n") == lines.join("\n")
+  expect plan_report(game).lines()[1..].join("\n") == lines.join("\n")
 }
 
 // Lists all that could become of the model after one more swim or meal by this shrimp.
@@ -309,5 +312,5 @@ fn Model.threats(self, limit: Int) -> Text {
 test "threats agrees with the model" (walls: Walls) {
   (board, model) = some_position(walls)
   (turns_left, turns) = clock(16 - Sim.below(6))
-  expect advice.threat_report(board, turns_left) == model.threats(turns[1])
+  expect threat_report(board, turns_left) == model.threats(turns[1])
 }

@@ -1,5 +1,9 @@
 // The conversation with the player: a line comes in, and some lines go out.
-import ./advice
+import ./advice/meal_warning { meal_warning }
+import ./advice/plan_report { plan_report }
+import ./advice/reach_report { about_shrimp, reach_by_size }
+import ./advice/route_report { route_report }
+import ./advice/threat_report { threat_report }
 import ./bait
 import ./board { Action, Board, everybody_fitted, is_legal, nobody_shrank }
 import ./game { Game, View, with_feast }
@@ -187,7 +191,7 @@ fn Session.offer_meal(edit self, shrimp: Shrimp) -> Text {
   }
 
   @diner = shrimp
-  advice.meal_warning(board, @game.turns_left, shrimp)
+  meal_warning(board, @game.turns_left, shrimp)
 }
 
 // The action that a line commits the player to. Asking for a meal is only a question.
@@ -238,15 +242,15 @@ pub fn Session.respond(edit self, line: Str) -> Text {
   }
 
   claim if orders.parse(line) returns :threats {
-    result == advice.threat_report(@game.board, @game.turns_left)
+    result == threat_report(@game.board, @game.turns_left)
   }
 
   // The other two counts are also of the game as it stands.
   claim if orders.parse(line) returns :route(one, to) {
-    result == advice.route(@game.board, @game.turns_left, one, to)
+    result == route_report(@game.board, @game.turns_left, one, to)
   }
 
-  claim if orders.parse(line) returns :plan { result == advice.plan(@game) }
+  claim if orders.parse(line) returns :plan { result == plan_report(@game) }
 
   // Only quitting stops a game early.
   claim @is_finished() == (@game.is_over() or orders.parse(line) returns :quit)
@@ -273,9 +277,7 @@ pub fn Session.respond(edit self, line: Str) -> Text {
     }
   }
 
-  claim if @diner is some(one) {
-    result == advice.meal_warning(@game.board, @game.turns_left, one)
-  }
+  claim if @diner is some(one) { result == meal_warning(@game.board, @game.turns_left, one) }
 
   // Only the very next line can accept a meal, so its warning can't go out of date.
   diner = @diner.take()
@@ -287,11 +289,11 @@ pub fn Session.respond(edit self, line: Str) -> Text {
     :no if diner is some(shrimp) => "{shrimp.label} leaves it. Your order?"
     :yes | :no => "There's no question to answer. To be offered a meal, try \"pip eat\"."
     :undo => @undo()
-    :inspect(shrimp) => advice.about_shrimp(@game.board, shrimp)
-    :route(shrimp, to) => advice.route(@game.board, @game.turns_left, shrimp, to)
-    :plan => advice.plan(@game)
-    :threats => advice.threat_report(@game.board, @game.turns_left)
-    :reach => advice.reach_by_size(@game.board.sponge)
+    :inspect(shrimp) => about_shrimp(@game.board, shrimp)
+    :route(shrimp, to) => route_report(@game.board, @game.turns_left, shrimp, to)
+    :plan => plan_report(@game)
+    :threats => threat_report(@game.board, @game.turns_left)
+    :reach => reach_by_size(@game.board.sponge)
     :map => narration.situation(@game)
     :help => manual.help
     :rules => manual.rules

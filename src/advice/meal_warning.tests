@@ -1,7 +1,6 @@
-import ./board { Food }
-import ./fixtures { Walls, board_with, small_sponge }
-import ./scoring
-import ./shrimp { Body }
+import ../board { Food }
+import ../fixtures { Walls, board_with }
+import ../shrimp { Body }
 
 // Both teams have time for a meal and then any route.
 const early = 31
@@ -109,62 +108,4 @@ test "the whole warning is true of the shrimp that asked, wherever the others ar
     Eat? (yes or no)
     """
   expect meal_warning(board, early, shrimp) == expected
-}
-
-test "a shrimp's swims leave out a guarded chamber, and its reach doesn't" {
-  expected = """
-    Pip is size 3, in A.
-      One swim away:      F
-      In reach at size 3: A B F
-      In reach at size 4: A F
-      In reach at size 5: A
-    """
-  expect about_shrimp(board_with([(:pip, :a, 3), (:vex, :b, 4)]), :pip) == expected
-}
-
-test "the sponge falls into smaller parts at each size" {
-  text = reach_by_size(small_sponge())
-  expect text.lines()[2..] == [
-    "  Size 2: [A B C D E F G H I J]",
-    "  Size 3: [A B F] [D E] [G H I]",
-    "  Size 4: [A F] [D E]",
-    "  Size 5: too big for every door",
-  ]
-}
-
-test "the plan gives known worths first, highest first, and otherwise goes by letter" {
-  // The player has scouted A, F and H. The worths of B and I would come first if they were known.
-  var worths: scoring.Worths = [4; 15]
-  worths[Int(Chamber.f)] = each(3, 4)
-  worths[Int(Chamber.h)] = 5
-  worths[Int(Chamber.b)] = 8
-  worths[Int(Chamber.i)] = 9
-  board = board_with([(:pip, :a, 3), (:qiu, :f, 3), (:vex, :h, 3), (:uma, :i, 3)])
-  expect plan(Game(board, worths)).lines()[1..] == [
-    "  H 5pt: you can't, computer 1 (UMA VEX)",
-    "  A 4pt: you 1 (Pip Qiu), computer can't",
-    "  F {worths[Int(Chamber.f)]}pt: you 1 (Pip Qiu), computer can't",
-    "  B ?: you 3 (Pip Qiu), computer can't",
-    "  G ?: you can't, computer 3 (UMA VEX)",
-    "  I ?: you can't, computer 1 (UMA VEX)",
-  ]
-}
-
-expect plan(Game(board_with([]), [4; 15]))
-  == "Turns to hold each chamber by swimming alone, if the other team stays still:\n  none"
-
-test "a threat is by eating just when the rival isn't larger yet, and each size has its own line" {
-  // VEX is larger than Pip and Sal already, though it has to eat before it can stop beside Qiu.
-  var board =
-    board_with([(:pip, :g, 1), (:qiu, :g, 3), (:roo, :i, 2), (:sal, :g, 1), (:vex, :h, 2)])
-  board.put_food(:h, :feast)
-  expect threat_report(board, early) == "No rival acting alone can shove your shrimp in time."
-
-  board.put_food(:h, :crumb)
-  board.put_food(:g, :crumb)
-  expect threat_report(board, early).lines() == [
-    "Pip Sal in G: VEX can shove in 2 turns.",
-    "Qiu in G: VEX can shove in 4 turns, by eating.",
-    "Roo in I: VEX can shove in 2 turns, by eating.",
-  ]
 }
