@@ -178,6 +178,7 @@ That an opening only joins two neighbors is checked each time that one is made.
 ## The code
 
 In src/, the rules are in sponge, shrimp, reach, board, scoring and game, and layout deals a sponge.
-The computer is atlas, outlook, opponent and bait. Turns are counted by routes, pairs and threats.
+The computer takes its turn in computer, with atlas, outlook, opponent and bait.
+Turns are counted by routes, pairs and threats.
 The conversation is session, which reads with orders, and answers with picture, narration,
 manual and the modules in advice/, which share wording. Only main reads or prints.

@@ -2,6 +2,7 @@
 import cli
 import io
 import ./advice/plan_report { plan_report }
+import ./computer
 import ./game { Game }
 import ./narration
 import ./opponent { Level }
@@ -17,12 +18,12 @@ data Options {
 Options is cli.Cli { level as "--level" }
 
 // The claims on the computer's turn cover all of its play, since nothing else chooses or baits.
-claim never uses opponent.choose except [session.computer_turn]
-claim never uses Game.drop_bait except [session.computer_turn]
+claim never uses opponent.choose except [computer.take_turn]
+claim never uses Game.drop_bait except [computer.take_turn]
 
 // Only these two methods give out a game's worths, so no other reply can give away a hidden one.
 // Each function that's let off has a proof of its own that it can't peek.
-claim never uses Game.view except [narration.situation, plan_report, session.computer_turn]
+claim never uses Game.view except [narration.situation, plan_report, computer.take_turn]
 claim never uses Game.score except [narration.situation]
 
 // No other reply can give the turns to hold a chamber, and so leave out that they're only swims.

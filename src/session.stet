@@ -4,15 +4,14 @@ import ./advice/plan_report { plan_report }
 import ./advice/reach_report { about_shrimp, reach_by_size }
 import ./advice/route_report { route_report }
 import ./advice/threat_report { threat_report }
-import ./bait
-import ./board { Action, Board, everybody_fitted, is_legal, nobody_shrank }
-import ./game { Game, View, with_feast }
+import ./board { Action, Board, is_legal, nobody_shrank }
+import ./computer { is_fair_answer, only_the_exposed_moved }
+import ./game { Game }
 import ./manual
 import ./narration
 import ./opponent { Level }
 import ./orders { Order }
 import ./shrimp { Shrimp }
-import ./threats
 
 pub type Session {
   game: Game,
@@ -33,11 +32,11 @@ pub type Session {
 // Starts a game, in which the computer acts first. Also returns the opening text.
 pub fn start(seed: u32, level: Level) -> (Session, Text) {
   claim result.0.level == level and result.0.earlier is none
-  claim computer_turn called
+  claim computer.take_turn called
   claim before opponent.choose(_, used) { used == level }
 
   var game = Game.deal(seed)
-  news = computer_turn(edit game, level)
+  news = computer.take_turn(edit game, level)
   text = """
     TOO BIG FOR THE DOOR (seed {seed}, level {level.name})
     {manual.introduction}
@@ -49,67 +48,6 @@ pub fn start(seed: u32, level: Level) -> (Session, Text) {
 
 pub fn Session.is_finished(self) -> Bool { @has_quit or @game.is_over() }
 
-// Returns a line for each thing that the computer did.
-fn computer_turn(edit game: Game, level: Level) -> Text {
-  require game.to_play() == :computer
-
-  // The board changes by the action that it chose from its own view at this level, and then in
-  // rounds 4, 8 and 12 by one feast, which it also placed from its own view.
-  spec seen = (old game).view(:computer)
-  spec played = seen.board.after(:computer, opponent.choose(seen, level))
-  claim {
-    target = bait.choose_target(View { ..game.view(:computer), board: played })
-    game.board
-      == if game.round() is 4 | 8 | 12 and target is some(one) {
-        with_feast(played, played.chamber_of(one))
-      } else {
-        played
-      }
-  }
-
-  claim game.turns_left == old game.turns_left - 1
-  claim only_the_exposed_moved(old game.board, game.board)
-  claim is_fair_answer(old game.board, game.board) and nobody_shrank(old game.board, game.board)
-
-  action = opponent.choose(game.view(:computer), level)
-  var news = "Computer: {narration.describe(game.board, action)}\n"
-  game.play(action) catch _ { panic("the computer chose an illegal action") }
-
-  // This step and the last keep the claim's proof quick.
-  prove game.board == played
-  spec seen_next = game.view(:computer)
-
-  if game.is_time_for_bait() and bait.choose_target(game.view(:computer)) is some(target) {
-    chamber = game.board.chamber_of(target)
-
-    // allow(slow-guard): The check looks at ten shrimp, three times in a game.
-    game.drop_bait(chamber)
-    news += "The computer drops a feast in {chamber.letter()}, right under {target.label}'s nose.\n"
-  }
-
-  // Bait reveals nothing new.
-  prove View { ..game.view(:computer), board: played } == seen_next
-  news
-}
-
-// Takes the computer's turn in two games that look the same to it, whatever worths they hide.
-// The program never calls this. It's here for its claim.
-pub fn the_computer_cannot_peek(edit one: Game, edit other: Game, level: Level) -> Bool {
-  claim result
-
-  if one.view(:computer) != other.view(:computer) { return true }
-  _ = computer_turn(edit one, level)
-  _ = computer_turn(edit other, level)
-
-  // Its bait comes after its action, and so may depend on what that action has scouted.
-  if one.view(:computer).worths == other.view(:computer).worths { return one.board == other.board }
-
-  Shrimp.all.all(shrimp => {
-    one.board.chamber_of(shrimp) == other.board.chamber_of(shrimp)
-      and one.board.size_of(shrimp) == other.board.size_of(shrimp)
-  })
-}
-
 // The player's action was played, and then the computer's answer, if there was a turn left for it.
 spec fn played_a_round(was: Game, action: Action, now: Game) -> Bool {
   opaque
@@ -117,30 +55,6 @@ spec fn played_a_round(was: Game, action: Action, now: Game) -> Bool {
   played = was.board.after(:player, action)
   now.turns_left == max(was.turns_left - 2, 0)
     and (now.board == played or (not now.is_over() and is_fair_answer(played, now.board)))
-}
-
-// The computer fed none of the player's shrimp, and moved one only by a larger shrimp of its own.
-spec fn is_fair_answer(was: Board, now: Board) -> Bool {
-  everybody_fitted(was, now) and every one: Shrimp {
-    from = was.chamber_of(one)
-    if one.team == :player {
-      now.size_of(one) == was.size_of(one)
-        and (now.chamber_of(one) == from or any rival: Shrimp {
-          rival.team == :computer
-            and now.chamber_of(rival) == from
-            and now.size_of(rival) > now.size_of(one)
-        })
-    }
-  }
-}
-
-// `threats` gives an exposed shrimp 1 turn, so the player could have known of each of these shoves.
-spec fn only_the_exposed_moved(was: Board, now: Board) -> Bool {
-  every one: Shrimp {
-    if one.team == :player and now.chamber_of(one) != was.chamber_of(one) {
-      threats.is_exposed(was, one)
-    }
-  }
 }
 
 // Plays the player's action, and the computer's answer.
@@ -162,7 +76,7 @@ fn Session.play(edit self, action: Action) -> Text {
   was = @game
   @game.play(action) catch refusal { return narration.explain(@game.board, refusal) }
   @earlier = was
-  if not @game.is_over() { news += computer_turn(edit @game, @level) }
+  if not @game.is_over() { news += computer.take_turn(edit @game, @level) }
   news + narration.situation(@game)
 }
 
@@ -230,7 +144,7 @@ pub fn Session.respond(edit self, line: Str) -> Text {
 
   // The computer's answer is always its own turn, with all that's proved of that.
   claim if @game != old @game and old @game.turns_left > 1 {
-    orders.parse(line) returns :undo or computer_turn called
+    orders.parse(line) returns :undo or computer.take_turn called
   }
 
   // Each round's reply ends with the position as it now is, so the last one gives the result.

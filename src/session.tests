@@ -1,6 +1,5 @@
 import random
 import ./fixtures { board_with }
-import ./scoring { Worths }
 import ./sponge { Chamber }
 
 // It's the player's turn, and Pip is in A beside a feast.
@@ -142,20 +141,6 @@ test "bait arrives in round 4" {
   expect session.game.board.food_in(:f) == :feast
 }
 
-test "bait drops in rounds 4, 8 and 12, and in no others, though there's always a target" {
-  // The computer's shrimp are walled in, and these five would each lose something by a feast.
-  board = board_with([(:pip, :a, 1), (:qiu, :b, 1), (:roo, :c, 1), (:sal, :d, 1), (:tam, :e, 1)])
-  var game = Game(board, [3; 15]), baited_rounds = List<Int>()
-  for round in 1..=16 {
-    if computer_turn(edit game, :easy).contains("drops a feast") { baited_rounds.push(round) }
-    expect Chamber.all.count(chamber => game.board.food_in(chamber) == :feast) == baited_rounds.size
-    expect bait.choose_target(game.view(:computer)) is not none
-    game.play(:pass)
-  }
-
-  expect baited_rounds == [4, 8, 12]
-}
-
 test "the computer answers at the game's level" {
   var game = Game(board_with([(:pip, :i, 1), (:qiu, :c, 2), (:vex, :d, 1), (:wub, :j, 1)]), [3; 15])
   game.play(:pass)
@@ -171,41 +156,6 @@ test "the computer answers at the game's level" {
 
   // If this fails, find another board on which the three levels disagree.
   expect choices.size == 3
-}
-
-// It's the computer's turn in round 4. Its shrimp are walled into the bottom row, apart from two
-// that are shut into D and E, so only the player can scout the rest.
-fn beyond_the_computers_sight(worths: Worths) -> Game {
-  board = board_with([(:pip, :a, 2), (:qiu, :g, 2), (:vex, :d, 4), (:wub, :e, 4)])
-  var game = Game(board, worths)
-  for _ in 0..6 { game.play(:pass) }
-  game
-}
-
-test "what only the player has scouted makes no difference to the computer's bait" {
-  var rich: Worths = [1; 15]
-  rich[Int(each(Chamber.a, Chamber.g))] = 9
-  var one = beyond_the_computers_sight(rich), other = beyond_the_computers_sight([1; 15])
-  news = computer_turn(edit one, :normal)
-  expect news.contains("drops a feast")
-  expect computer_turn(edit other, :normal) == news
-}
-
-test "the computer plays the same in two sponges, until it scouts a worth that differs" {
-  board = Game.deal(u32(each(0..6))).board
-  var poor: Worths = [3; 15], rich: Worths = [3; 15]
-  for chamber in [Chamber.a, Chamber.f, Chamber.g, Chamber.k] {
-    poor[Int(chamber)] = 1
-    rich[Int(chamber)] = 9
-  }
-
-  var one = Game(board, poor), other = Game(board, rich)
-  expect one.view(:player) != other.view(:player)
-  while not one.is_over() and one.view(:computer) == other.view(:computer) {
-    expect computer_turn(edit one, :easy).lines()[0] == computer_turn(edit other, :easy).lines()[0]
-    one.play(:pass)
-    other.play(:pass)
-  }
 }
 
 fn random_line(edit rng: random.Rng) -> Text {
