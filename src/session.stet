@@ -1,4 +1,6 @@
 // The conversation with the player: a line comes in, and some lines go out.
+part session/meals, session/undo, proofs/session
+
 import ./advice/meal_warning { meal_warning }
 import ./advice/plan_report { plan_report }
 import ./advice/reach_report { about_shrimp, reach_by_size }
@@ -78,34 +80,6 @@ fn Session.play(edit self, action: Action) -> Text {
   @earlier = was
   if not @game.is_over() { news += computer.take_turn(edit @game, @level) }
   news + narration.situation(@game)
-}
-
-spec fn nobody_grew(was: Board, now: Board) -> Bool {
-  every one: Shrimp { now.size_of(one) == was.size_of(one) }
-}
-
-// Goes back to where the player last used a turn, unless that would shrink a shrimp.
-fn Session.undo(edit self) -> Text {
-  proved require @diner is none
-
-  was = @earlier else return "There's no order to take back."
-  if Shrimp.all.first_where(one => @game.board.size_of(one) > was.board.size_of(one)) is some(fed) {
-    return "That order can't be taken back: {fed.label} has eaten, and can never shrink."
-  }
-
-  @game = was
-  @earlier = none
-  "Your last order is taken back.\n" + narration.situation(@game)
-}
-
-fn Session.offer_meal(edit self, shrimp: Shrimp) -> Text {
-  board = @game.board
-  if board.refusal(:player, :eat(shrimp)) is some(refusal) {
-    return narration.explain(board, refusal)
-  }
-
-  @diner = shrimp
-  meal_warning(board, @game.turns_left, shrimp)
 }
 
 // The action that a line commits the player to. Asking for a meal is only a question.
@@ -216,17 +190,4 @@ pub fn Session.respond(edit self, line: Str) -> Text {
       "You leave the sponge."
     }
   }
-}
-
-// Gives a line to a session, and to that session as it is after an order is given and taken back.
-// The program never calls this. It's here for its claim.
-pub fn an_undone_order_leaves_no_trace(session: Session, line: Str) -> Bool {
-  // Only a second undo can tell them apart, since it goes back one order only.
-  claim if orders.parse(line) returns order and order != :undo { result }
-
-  claim if orders.parse(line) fails _ { result }
-
-  var plain = copy session, undone = Session { ..session, earlier: none }
-  plain.respond(line) == undone.respond(line)
-    and (plain.game, plain.diner, plain.has_quit) == (undone.game, undone.diner, undone.has_quit)
 }
