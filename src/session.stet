@@ -82,95 +82,74 @@ fn Session.play(edit self, action: Action) -> Text {
   news + narration.situation(@game)
 }
 
-// The action that a line commits the player to. Asking for a meal is only a question.
-spec fn commitment(line: Str, diner: Shrimp?) -> Action? {
-  match orders.parse(line) catch _ { return none } {
-    :act(:eat(_)) => none
-    :act(action) => action
-    :yes if diner is some(one) => :eat(one)
-    else => none
+spec fn order_in(line: Str) -> Order? {
+  orders.parse(line) catch _ { return none }
+}
+
+// The legal action that an order commits the player to, if any. Asking for a meal is only a
+// question.
+spec fn commitment(session: Session, order: Order?) -> Action? {
+  action = match try order {
+    :act(:eat(_)) => return none
+    :act(asked) => asked
+    :yes => Action.eat(try session.diner)
+    else => return none
   }
+
+  if is_legal(session.game.board, :player, action) { action } else { none }
 }
 
 pub fn Session.respond(edit self, line: Str) -> Text {
   require not @is_finished()
 
+  spec was = old self
+  spec order = order_in(line)
+  spec committed = commitment(was, order)
+  spec restored = if order == :undo { game_to_restore(was) } else { none }
+
+  // Turns: a legal action is carried out, and is then the one to take back. Any other line costs
+  // nothing, unless it's an undo that works. Only quitting stops a game early.
+  claim if committed is some(action) {
+    played_a_round(was.game, action, @game) and @earlier == was.game
+  }
+
+  claim if committed is none and restored is none { @game == was.game and @earlier == was.earlier }
+  claim if @game != was.game { result.ends_with(narration.situation(@game)) }
+  claim @is_finished() == (@game.is_over() or order == :quit)
+
+  // The computer: its answer is always its own turn, with all that's proved of that, at the game's
+  // level. Straight after a pass, it only shoves a shrimp that `threats` gives 1 turn.
+  claim if committed is not none and was.game.turns_left > 1 { computer.take_turn called }
   claim before opponent.choose(_, used) { used == old @level }
+  claim if order == :act(:pass) { only_the_exposed_moved(was.game.board, @game.board) }
 
-  // A legal order is carried out, and is then the one to take back. An undo brings back the whole
-  // game as it was before that order, once, if nobody has grown. Any other line costs nothing.
-  claim if commitment(line, old @diner) is some(action)
-      and is_legal(old @game.board, :player, action) {
-    played_a_round(old @game, action, @game) and @earlier == old @game
-  } else if orders.parse(line) returns :undo
-      and old @earlier is some(was)
-      and nobody_grew(was.board, old @game.board) {
-    @game == was
+  // Meals: a shrimp is the diner just when the line asked for a meal that it may eat, and the reply
+  // is then its warning. Only the diner can grow, and a yes always grows it as the warning said.
+  claim @diner == legal_diner(was.game.board, order)
+  claim if @diner is some(one) { result == meal_warning(@game.board, @game.turns_left, one) }
+  claim only_the_diner_grew(was, @game.board)
+  claim if order == :yes and was.diner is some(one) { was_fed(was.game.board, one, @game.board) }
+
+  // Undo: it brings back and shows the whole game, and leaves no order to take back.
+  claim if restored is some(game) {
+    @game == game
       and @earlier is none
-      and result == "Your last order is taken back.\n" + narration.situation(was)
-  } else {
-    @game == old @game and @earlier == old @earlier
+      and result == "Your last order is taken back.\n" + narration.situation(game)
   }
 
-  claim if orders.parse(line) returns :undo and old @earlier is none {
-    result == "There's no order to take back."
-  }
+  claim if order == :undo and was.earlier is none { result == "There's no order to take back." }
 
-  // The computer's answer is always its own turn, with all that's proved of that.
-  claim if @game != old @game and old @game.turns_left > 1 {
-    orders.parse(line) returns :undo or computer.take_turn called
-  }
-
-  // Each round's reply ends with the position as it now is, so the last one gives the result.
-  claim if @game != old @game { result.ends_with(narration.situation(@game)) }
-
-  // A shove straight after a pass is one that `threats` gives 1 turn.
-  claim if orders.parse(line) returns :act(:pass) {
-    only_the_exposed_moved(old @game.board, @game.board)
-  }
-
-  claim if orders.parse(line) returns :threats {
-    result == threat_report(@game.board, @game.turns_left)
-  }
-
-  // The other two counts are also of the game as it stands.
-  claim if orders.parse(line) returns :route(one, to) {
+  // Questions: each count of turns is of the game as it stands.
+  claim if order == :plan { result == plan_report(@game) }
+  claim if order == :threats { result == threat_report(@game.board, @game.turns_left) }
+  claim if order is some(:route(one, to)) {
     result == route_report(@game.board, @game.turns_left, one, to)
   }
 
-  claim if orders.parse(line) returns :plan { result == plan_report(@game) }
-
-  // Only quitting stops a game early.
-  claim @is_finished() == (@game.is_over() or orders.parse(line) returns :quit)
-
-  // A yes to a warning always grows the shrimp, and to the size that the warning gave.
-  claim if old @diner is some(one) and orders.parse(line) returns :yes {
-    @game.board.size_of(one) == (old @game.board).size_after_meal(one)
-      and @game.board.size_of(one) > (old @game.board).size_of(one)
-  }
-
-  // A shrimp becomes the diner just when a meal that it may eat is asked for.
-  claim every one: Shrimp {
-    (@diner == one)
-      == (orders.parse(line) returns :act(:eat(asked))
-        and asked == one
-        and is_legal(old @game.board, :player, :eat(one)))
-  }
-
-  // One of the player's shrimp only grows if it's the diner, and it's only the diner straight after
-  // a reply that was its warning, for the board as it still is.
-  claim every one: Shrimp {
-    if one.team == :player and @game.board.size_of(one) != (old self).game.board.size_of(one) {
-      old @diner == one
-    }
-  }
-
-  claim if @diner is some(one) { result == meal_warning(@game.board, @game.turns_left, one) }
-
   // Only the very next line can accept a meal, so its warning can't go out of date.
   diner = @diner.take()
-  order = orders.parse(line) catch misread { return misread.message }
-  match order {
+  understood = orders.parse(line) catch misread { return misread.message }
+  match understood {
     :act(:eat(shrimp)) => @offer_meal(shrimp)
     :act(action) => @play(action)
     :yes if diner is some(shrimp) => @play(:eat(shrimp))

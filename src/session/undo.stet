@@ -1,10 +1,6 @@
 // Taking back an order.
 part of session
 
-spec fn nobody_grew(was: Board, now: Board) -> Bool {
-  every one: Shrimp { now.size_of(one) == was.size_of(one) }
-}
-
 // Goes back to where the player last used a turn, unless that would shrink a shrimp.
 fn Session.undo(edit self) -> Text {
   proved require @diner is none
@@ -17,4 +13,15 @@ fn Session.undo(edit self) -> Text {
   @game = was
   @earlier = none
   "Your last order is taken back.\n" + narration.situation(@game)
+}
+
+// The game as it was before the player's last turn, if that can be taken back. It can't once a
+// shrimp of either team has grown.
+spec fn game_to_restore(session: Session) -> Game? {
+  was = try session.earlier
+  if nobody_grew(was.board, session.game.board) { was } else { none }
+}
+
+spec fn nobody_grew(was: Board, now: Board) -> Bool {
+  every one: Shrimp { now.size_of(one) == was.size_of(one) }
 }
