@@ -2,7 +2,7 @@
 // and nothing here decides what's allowed.
 import ./atlas { Atlas }
 import ./board { Board }
-import ./game { View, sees, team_to_play }
+import ./game { View, sees, turns_for }
 import ./scoring { Worths }
 import ./shrimp { Shrimp, Team, shrimp_count }
 import ./sponge { Chamber }
@@ -35,10 +35,6 @@ data Arrival { shrimp: Shrimp, turns: Int }
 // A plan for two shrimp to hold a chamber.
 data Plan { chamber: Chamber, pair: [Shrimp; 2], turns: Int, value: Int }
 
-fn turns_of(team: Team, turns_left: Size) -> Int {
-  if team_to_play(turns_left) == team { turns_left.ceil_div(2) } else { turns_left / 2 }
-}
-
 fn Outlook.turns_to_enter(self, board: Board, shrimp: Shrimp, chamber: Chamber) -> Int? {
   turns = try @atlas.turns_to_swim(board.size_of(shrimp), board.chamber_of(shrimp), chamber)
   if turns > 0 and board.is_guarded_against(shrimp, chamber) { none } else { turns }
@@ -56,7 +52,7 @@ fn Outlook.is_threatened(
     rival.team != shrimp.team
       and board.size_of(rival) > board.size_of(shrimp)
       and @turns_to_enter(board, rival, chamber) is some(turns)
-      and max(turns, 1) <= turns_of(rival.team, turns_left)
+      and max(turns, 1) <= turns_for(rival.team, turns_left)
   })
 }
 
@@ -92,7 +88,7 @@ fn Outlook.plan_for(
   (first, second) = try @nearest_pair(board, team, chamber, earlier)
   pair = [first.shrimp, second.shrimp]
   turns = first.turns + second.turns
-  if turns + (earlier?.turns else 0) > turns_of(team, turns_left) { return none }
+  if turns + (earlier?.turns else 0) > turns_for(team, turns_left) { return none }
 
   weight =
     max(board.size_of(pair[0]) + board.size_of(pair[1]), scoring.pair_weight(board, team, chamber))
