@@ -32,8 +32,8 @@ pub fn Outlook.new(view: View, team: Team) -> Outlook {
 // A shrimp that could be in a chamber after this many turns.
 data Arrival { shrimp: Shrimp, turns: Int }
 
-// A plan for two shrimp to hold a chamber.
-data Plan { chamber: Chamber, pair: [Shrimp; 2], turns: Int, value: Int }
+// A chamber that two shrimp could hold, and how much that chance is worth.
+data Prospect { chamber: Chamber, pair: [Shrimp; 2], turns: Int, value: Int }
 
 fn Outlook.turns_to_enter(self, board: Board, shrimp: Shrimp, chamber: Chamber) -> Int? {
   turns = try @atlas.turns_to_swim(board.size_of(shrimp), board.chamber_of(shrimp), chamber)
@@ -56,17 +56,18 @@ fn Outlook.is_threatened(
   })
 }
 
-// Returns the two shrimp that could be in the chamber soonest, of those that no plan is using.
+// Returns the two shrimp that could be in the chamber soonest, of those that an earlier prospect
+// isn't using.
 fn Outlook.nearest_pair(
   self,
   board: Board,
   team: Team,
   chamber: Chamber,
-  earlier: Plan?,
+  earlier: Prospect?,
 ) -> (Arrival, Arrival)? {
   var first: Arrival? = none, second: Arrival? = none
   for shrimp in Shrimp.all {
-    if shrimp.team != team or (earlier is some(plan) and plan.pair.has(shrimp)) { continue }
+    if shrimp.team != team or (earlier is some(prospect) and prospect.pair.has(shrimp)) { continue }
     turns = @turns_to_enter(board, shrimp, chamber) else continue
     if second is some(slower) and slower.turns <= turns { continue }
     second = Arrival { shrimp, turns }
@@ -76,14 +77,14 @@ fn Outlook.nearest_pair(
   (try first, try second)
 }
 
-fn Outlook.plan_for(
+fn Outlook.prospect_in(
   self,
   board: Board,
   team: Team,
   chamber: Chamber,
   turns_left: Size,
-  earlier: Plan?,
-) -> Plan? {
+  earlier: Prospect?,
+) -> Prospect? {
   if earlier?.chamber == chamber { return none }
   (first, second) = try @nearest_pair(board, team, chamber, earlier)
   pair = [first.shrimp, second.shrimp]
@@ -96,18 +97,25 @@ fn Outlook.plan_for(
 
   is_threatened = pair.any(shrimp => @is_threatened(board, shrimp, chamber, turns_left))
   share = if is_threatened { threatened_share } else { point }
-  Plan { chamber, pair, turns, value: @worths[Int(chamber)] * share - turns * turn_cost }
+  Prospect { chamber, pair, turns, value: @worths[Int(chamber)] * share - turns * turn_cost }
 }
 
-fn Outlook.best_plan(self, board: Board, team: Team, turns_left: Size, earlier: Plan?) -> Plan? {
-  plans = Chamber.all.filter_map(chamber => @plan_for(board, team, chamber, turns_left, earlier))
-  plans.max_by(plan => plan.value)
+fn Outlook.best_prospect(
+  self,
+  board: Board,
+  team: Team,
+  turns_left: Size,
+  earlier: Prospect?,
+) -> Prospect? {
+  prospects =
+    Chamber.all.filter_map(chamber => @prospect_in(board, team, chamber, turns_left, earlier))
+  prospects.max_by(prospect => prospect.value)
 }
 
-// A team of five can hold two chambers, so this adds up its best plan and the best that's left.
-fn Outlook.prospects(self, board: Board, team: Team, turns_left: Size) -> Int {
-  first = @best_plan(board, team, turns_left, none)
-  second = @best_plan(board, team, turns_left, first)
+// A team of five can hold two chambers, so this adds up its best prospect and the best that's left.
+fn Outlook.rate_team(self, board: Board, team: Team, turns_left: Size) -> Int {
+  first = @best_prospect(board, team, turns_left, none)
+  second = @best_prospect(board, team, turns_left, first)
   bulk = Shrimp.all.sum(one => if one.team == team { board.size_of(one) } else { 0 })
   (first?.value else 0) + (second?.value else 0) + bulk * size_bonus * turns_left / 2
 }
@@ -121,7 +129,7 @@ pub fn Outlook.rate(self, board: Board, turns_left: Size) -> Int {
   in_sight = @unknown.count(
     chamber => Shrimp.all.any(one => one.team == @team and sees(board, one, chamber))
   )
-  @prospects(board, @team, turns_left)
-    - @prospects(board, rival, turns_left)
+  @rate_team(board, @team, turns_left)
+    - @rate_team(board, rival, turns_left)
     + in_sight * scouting_bonus
 }
