@@ -9,9 +9,6 @@ pub type Worths = [Worth; chamber_count]
 // Returns the sum of the sizes of the team's two largest shrimp in the chamber, or 0 if it has no
 // pair there.
 pub fn pair_weight(board: Board, team: Team, chamber: Chamber) -> Int {
-  claim (result > 0) == has_pair(board, team, chamber)
-  claim result >= 0
-
   // It's the weight of a pair that's there, and no pair there weighs more.
   claim result == 0 or any one: Shrimp {
     any other: Shrimp {
@@ -24,6 +21,10 @@ pub fn pair_weight(board: Board, team: Team, chamber: Chamber) -> Int {
       if is_pair(board, team, chamber, one, other) { weight(board, one, other) <= result }
     }
   }
+
+  // Every other claim here trusts is_pair. This one counts heads without it, so that a slip there
+  // can't let a lone shrimp score, or leave a real pair out.
+  claim (result > 0) == has_pair(board, team, chamber)
 
   var largest = 0, second = 0
   for one in Shrimp.all {
@@ -71,15 +72,9 @@ pub spec fn has_heavier_pair(board: Board, team: Team, chamber: Chamber) -> Bool
 
 // A team holds a chamber if it has the only pair there, or the heavier one.
 pub fn holds(board: Board, team: Team, chamber: Chamber) -> Bool {
-  claim if result { has_pair(board, team, chamber) }
-  claim if has_pair(board, team, chamber) and not has_pair(board, team.rival(), chamber) { result }
   claim result == has_heavier_pair(board, team, chamber)
 
   pair_weight(board, team, chamber) > pair_weight(board, team.rival(), chamber)
-}
-
-pub fn points(board: Board, worths: Worths, team: Team, chamber: Chamber) -> Int {
-  if holds(board, team, chamber) { worths[Int(chamber)] } else { 0 }
 }
 
 // The worth of each chamber where the team has the heavier pair, counted once.
@@ -92,15 +87,11 @@ pub spec fn total(board: Board, worths: Worths, team: Team) -> Int {
 pub fn score(board: Board, worths: Worths, team: Team) -> Int {
   claim result == total(board, worths, team)
 
-  Chamber.all.sum(chamber => points(board, worths, team, chamber))
+  Chamber.all.sum(chamber => if holds(board, team, chamber) { worths[Int(chamber)] } else { 0 })
 }
 
-pub proof fn a_chamber_scores_for_at_most_one_team(board: Board, worths: Worths, chamber: Chamber) {
-  claim points(board, worths, :player, chamber) == 0
-    or points(board, worths, :computer, chamber) == 0
-}
-
-// The two totals together count each chamber that somebody holds just once.
+// Each chamber scores for at most one team. Every chamber is worth something, so one that was in
+// both totals would make their sum too large.
 pub proof fn the_totals_share_no_chamber(board: Board, worths: Worths) {
   claim total(board, worths, :player) + total(board, worths, :computer)
     == Chamber.all.sum(chamber => if is_held(board, chamber) { worths[Int(chamber)] } else { 0 })
