@@ -27,11 +27,14 @@ pub type Game {
 // All that one team knows about a game. A worth that it hasn't scouted is none.
 pub data View { board: Board, turns_left: Size, worths: [Worth?; chamber_count] }
 
-// Takes each chamber that hasn't been scouted to be a middling one.
+// The guess for a chamber that hasn't been scouted, which is about the middle of the 1 to 6 that
+// are dealt. Claims spell the number out, so that they don't change along with it.
+const middling_worth = 3
+
 pub fn View.guessed_worths(self) -> Worths {
   claim every at in 0..chamber_count { result[at] == (@worths[at] else 3) }
 
-  var guesses: Worths = [3; chamber_count]
+  var guesses: Worths = [middling_worth; chamber_count]
   for at, worth in @worths {
     if worth is some(known) { guesses[at] = known }
   }
@@ -165,8 +168,9 @@ pub fn Game.play(edit self, action: Action) {
   @scout()
 }
 
-// Bait has to land beside one of the player's shrimp, and none of the computer's, so that the
-// computer can't just feed itself. It never replaces other food.
+// Bait has to land beside one of the player's shrimp, and none of the computer's, so the player has
+// the first chance to eat it. If it's left, the computer can swim over and eat it like any other
+// meal. It never replaces other food.
 pub fn may_bait(board: Board, chamber: Chamber) -> Bool {
   claim result
     == (board.food_in(chamber) is none
@@ -190,6 +194,8 @@ pub spec fn with_feast(board: Board, chamber: Chamber) -> Board {
 }
 
 pub fn Game.drop_bait(edit self, chamber: Chamber) {
+  // The first of these is checked as the game runs, even in tests and builds that skip the proofs.
+  // The second never runs, but makes `stet prove` refuse a caller that could fail that check.
   require @is_time_for_bait() and may_bait(@board, chamber)
   proved require @is_time_for_bait() and may_bait(@board, chamber)
 

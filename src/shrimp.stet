@@ -10,6 +10,10 @@ pub table Team.rival(self) -> Team {
 
 // An order can use initials, so no two names begin alike, and none begins with a chamber's letter
 // or with the y of yes.
+//
+// Don't sort these rows, though UMA is out of alphabetical order. The map lists a chamber's shrimp
+// in this order, and the computer breaks ties by it, for both its action and its bait, so moving a
+// row would change the game that a seed gives. A refused undo names the first shrimp here that ate.
 pub table Shrimp | team: Team | label: Str {
   pip            | :player    | "Pip"
   qiu            | :player    | "Qiu"
