@@ -1,8 +1,13 @@
 import ./board { Board }
 import ./fixtures { board_with }
+import ./scoring { Worth }
 
-fn target_on(board: Board) -> Shrimp? {
-  choose_target(View { board, turns_left: 25, worths: [none; 15] })
+// Chooses in round 4. The chambers in `known` have those worths, and the rest have `others`, which
+// is none if they haven't been scouted.
+fn target_on(board: Board, known: [(Chamber, Worth)] = [], others: Worth? = none) -> Shrimp? {
+  var view = View { board, turns_left: 25, worths: [others; 15] }
+  for (chamber, worth) in known { view.worths[Int(chamber)] = worth }
+  choose_target(view)
 }
 
 test "the bait goes to the shrimp with the most to lose" {
@@ -11,10 +16,8 @@ test "the bait goes to the shrimp with the most to lose" {
 
 test "one rich chamber counts for more than two poor ones" {
   board = board_with([(:pip, :g, 3), (:qiu, :d, 3)])
-  var view = View { board, turns_left: 25, worths: [1; 15] }
-  expect choose_target(view) == :pip
-  view.worths[4] = 6
-  expect choose_target(view) == :qiu
+  expect target_on(board, others: 1) == :pip
+  expect target_on(board, known: [(:e, 6)], others: 1) == :qiu
 }
 
 test "it doesn't land on other food, or beside the computer's own shrimp" {
@@ -29,15 +32,11 @@ test "a shrimp with nothing left to lose gets no free meal" {
 }
 
 test "nor does one that would be glad to stay where it is" {
-  var view = View { board: board_with([(:pip, :h, 2)]), turns_left: 25, worths: [none; 15] }
-  view.worths[7] = 7
-  expect choose_target(view) is none
+  expect target_on(board_with([(:pip, :h, 2)]), known: [(:h, 7)]) is none
 }
 
 test "an unscouted chamber counts as 3 points" {
-  var view = View { board: board_with([(:pip, :h, 2)]), turns_left: 25, worths: [none; 15] }
-  view.worths[7] = 3
-  expect choose_target(view) == :pip
-  view.worths[7] = 4
-  expect choose_target(view) is none
+  board = board_with([(:pip, :h, 2)])
+  expect target_on(board, known: [(:h, 3)]) == :pip
+  expect target_on(board, known: [(:h, 4)]) is none
 }

@@ -25,6 +25,16 @@ pub fn small_sponge() -> Sponge {
   built
 }
 
+// The longest way through a sponge, which passes through every chamber.
+pub const snake: List<Chamber> = [:a, :b, :c, :d, :e, :j, :i, :h, :g, :f, :k, :l, :m, :n, :o]
+
+// Its only openings are along the snake.
+pub fn winding_sponge(width: Width) -> Sponge {
+  var built = Sponge()
+  for at in 1..snake.size { built.open(snake[at - 1], snake[at], width) }
+  built
+}
+
 // Any sponge at all, as the widths in each chamber's east and south walls.
 pub data Walls { east: [Width; chamber_count], south: [Width; chamber_count] }
 

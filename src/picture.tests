@@ -5,7 +5,7 @@ test "the picture shows each opening, meal, shrimp and known worth" {
   board.put_food(:b, :crumb)
   board.put_food(:h, :feast)
   var view = View { board, turns_left: 1, worths: [none; 15] }
-  view.worths[7] = 7
+  view.worths[Int(Chamber.h)] = 7
   expected = """
     +--------------+--------------+--------------+--------------+--------------+
     | A ?          | B ?   crumb  | C ?          | D ?          | E ?          |

@@ -1,4 +1,4 @@
-import ./fixtures { small_sponge }
+import ./fixtures { small_sponge, winding_sponge }
 
 test "a shrimp fits an opening of its own size, and no narrower one" {
   expect region(small_sponge(), 3, :f).chambers() == [:a, :b, :f]
@@ -22,9 +22,7 @@ test "a chamber that was already out of reach isn't lost again" {
 }
 
 test "the longest possible route is followed to its end" {
-  snake: List<Chamber> = [:a, :b, :c, :d, :e, :j, :i, :h, :g, :f, :k, :l, :m, :n, :o]
-  var winding = Sponge()
-  for at in 1..snake.size { winding.open(snake[at - 1], snake[at], 2) }
+  winding = winding_sponge(2)
   expect region(winding, 2, :a).chambers().size == 15
   expect not within(winding, 2, :a, 13).has(:o)
 }

@@ -1,6 +1,5 @@
-import ./fixtures { board_with }
+import ./fixtures { board_with, snake, winding_sponge }
 import ./shrimp { Body }
-import ./sponge { Sponge }
 
 expect shortest(board_with([(:pip, :a, 1)]), :pip, :a) == Route()
 expect shortest(board_with([(:pip, :a, 1)]), :pip, :k) is none
@@ -33,9 +32,6 @@ test "a shrimp that's beside a larger rival is already there, and can leave" {
 }
 
 test "the longest possible route lists all 14 stops" {
-  snake: List<Chamber> = [:a, :b, :c, :d, :e, :j, :i, :h, :g, :f, :k, :l, :m, :n, :o]
-  var winding = Sponge()
-  for at in 1..snake.size { winding.open(snake[at - 1], snake[at], 3) }
-  board = Board(winding, [Body { chamber: :a, size: 3 }; 10])
+  board = Board(winding_sponge(3), [Body { chamber: :a, size: 3 }; 10])
   expect shortest(board, :pip, :o) == copy snake[1..]
 }
