@@ -59,36 +59,23 @@ fn spelled(chambers: [Chamber]) -> Text {
 
 type HungrySize = Int where 1 <= it <= 4
 
-test "the printed letters are where the shrimp could swim before its meal, and can't after" (
-  walls: Walls,
-  chamber: Chamber,
-  size: HungrySize,
-  food: Food,
-) {
-  var board = Board(walls.sponge(), [Body { chamber, size }; 10])
-  board.put_food(chamber, food)
-  text = meal_warning(board, early, :pip)
-  printed = text.lines()[1].words().list()
-
-  before = explored(board, :pip)
-  after = explored(board.after(:player, :eat(:pip)), :pip)
-  for to in Chamber.all {
-    expect printed.has(to.letter()) == (before.has(to) and not after.has(to))
-  }
-}
-
 test "the whole warning is true of the shrimp that asked, wherever the others are" (
   walls: Walls,
-  places: [Chamber; 10],
+  scattered: [Body; 10],
+  is_crowded: Bool,
   shrimp: Shrimp,
   size: HungrySize,
   food: Food,
 ) {
-  // The others are of size 1, so that none of them guards a chamber.
-  var bodies = [Body { chamber: :a }; 10]
-  for at, chamber in places { bodies[at].chamber = chamber }
-  bodies[Int(shrimp)].size = size
-  from = places[Int(shrimp)]
+  // None of the others is larger, so that none guards a chamber. In a crowd, they're all beside the
+  // shrimp and of its size.
+  from = scattered[Int(shrimp)].chamber
+  var bodies = [Body { chamber: from, size }; 10]
+  for at, other in scattered {
+    if is_crowded or at == Int(shrimp) { continue }
+    bodies[at] = Body { chamber: other.chamber, size: min(other.size, size) }
+  }
+
   var board = Board(walls.sponge(), bodies)
   board.put_food(from, food)
 
