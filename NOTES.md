@@ -18,7 +18,7 @@
 These are the ones that neither SPEC.md nor README.md gives.
 
 **The sponge**
-- Every opening is known from the start. What's hidden, and has to be scouted, is each chamber's worth.
+- Only worths are hidden. Both teams always see every opening, meal and shrimp.
 - A sponge's openings and crumbs look the same from both homes, F and J. Size 1 can reach every
   chamber, and size 2 can get from home to H, but not to every chamber.
 - H is always worth 7, which both teams know, and a home is worth 1. The other six chambers on each
@@ -27,9 +27,8 @@ These are the ones that neither SPEC.md nor README.md gives.
 **Meals, shoves and bait**
 - A chamber has at most one meal, which is gone once it's eaten. A shrimp of size 5 can't eat.
 - A shrimp can be shoved into a chamber that has a larger rival, though it couldn't stop there itself.
-- Bait doesn't take the computer's turn. If no chamber suits, none drops. The computer counts an
-  unscouted chamber as 3 points, and of shrimp that would lose as much, it tempts the alphabetically
-  first.
+- Bait doesn't take the computer's turn. The computer counts an unscouted chamber as 3 points, and of
+  shrimp that would lose as much, it tempts the alphabetically first.
 
 **The conversation**
 - Any line but `yes` or `y` calls off a meal, and if that line is another order, it's carried out.

@@ -1,5 +1,5 @@
 // Compares the board, the scoring and the counts of turns with a plain model of the rules, as the
-// manual and NOTES.md word them.
+// manual, README.md and NOTES.md word them.
 import sim
 import ./advice/meal_warning { meal_warning }
 import ./advice/plan_report { plan_report }
