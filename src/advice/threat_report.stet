@@ -16,7 +16,6 @@ fn lookalikes(board: Board, shrimp: Shrimp) -> Text {
 
   names = alike.map(one => one.label)
   prove if shrimp.team == :player { names.has(shrimp.label) }
-  prove every name in names { names.join(" ").contains(name) }
   names.join(" ")
 }
 
