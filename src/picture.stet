@@ -5,7 +5,6 @@ import ./sponge { Chamber, Sponge, columns }
 import ./wording { known_worth }
 
 const cell_width = 12
-const worth_width = 3
 const shrimp_per_line = 2
 const least_height = 3
 const door_line = 1
@@ -13,7 +12,7 @@ const solid_floor = "--------------+"
 
 // Returns a heading, and then the shrimp that are in the chamber.
 fn cell(view: View, chamber: Chamber) -> List<Text> {
-  worth = known_worth(view, chamber).pad_end(worth_width)
+  worth = known_worth(view, chamber, unknown: "?  ")  // As wide as a worth, so that food lines up.
   food = view.board.food_in(chamber)?.name else ""
   present = Shrimp.all.filter(one => view.board.chamber_of(one) == chamber)
   labels = present.map(one => "{one.label}:{view.board.size_of(one)}")

@@ -11,6 +11,6 @@ pub fn letters(chambers: [Chamber]) -> Text {
   if chambers.is_empty() { "none" } else { chambers.map(chamber => chamber.letter()).join(" ") }
 }
 
-pub fn known_worth(view: View, chamber: Chamber) -> Text {
-  view.worths[Int(chamber)].map(points => "{points}pt") else "?"
+pub fn known_worth(view: View, chamber: Chamber, unknown: Str = "?") -> Text {
+  view.worths[Int(chamber)].map(points => "{points}pt") else unknown
 }
